@@ -1,0 +1,110 @@
+// The coarse public picture. It holds no coordinates, so nothing more can be worked out from it.
+import ./plane { Sounding }
+import ./view { Tile, View }
+
+// A character is about twice as tall as it's wide, so these make a square.
+pub const tile_columns = 11
+pub const tile_rows = 5
+pub const columns = 3 * tile_columns
+pub const rows = 3 * tile_rows
+
+// A letter and its brackets cover three cells in the middle of an open tile.
+pub const middle_column = tile_columns / 2
+pub const middle_row = tile_rows / 2
+
+// The tiles that may be cropped to or probed, in reading order.
+pub table Choice | letter: Str {
+  a              | "A"
+  b              | "B"
+  c              | "C"
+}
+
+// One cell of a tile, and where it is in that tile.
+pub data Cell { column: Int, row: Int, sounding: Sounding }
+
+pub type Chart {
+  cells: List<Sounding?>,  // These are in reading order, and none where a letter covers them.
+  open_tiles: [Tile; 3],
+} where cells.size == columns * rows
+
+pub fn Chart.of(view: View) -> Chart { Chart.from_survey(view.survey(columns, rows)) }
+
+pub fn Chart.from_survey(survey: [Sounding]) -> Chart {
+  require survey.size == columns * rows
+
+  // The middle of a tile that can be chosen may be the final point, so it's never given away.
+  claim every choice: Choice {
+    result.cell(result.tile(choice), middle_column, middle_row) is none
+  }
+
+  open_tiles = most_mixed_tiles(survey)
+  cells = List.filled_by(survey.size, index => {
+    if is_under_letter(open_tiles, index) { none } else { some(survey[index]) }
+  })
+
+  Chart { cells, open_tiles }
+}
+
+pub fn Chart.tile(self, choice: Choice) -> Tile { @open_tiles[Int(choice)] }
+
+pub fn Chart.cell(self, tile: Tile, column: Int, row: Int) -> Sounding? {
+  @cells[cell_index(tile, column, row)]
+}
+
+pub fn Chart.visible_cells(self, tile: Tile) -> List<Cell> {
+  var visible = List<Cell>()
+  for row in 0..tile_rows {
+    for column in 0..tile_columns {
+      if @cell(tile, column, row) is some(sounding) { visible.push(Cell { column, row, sounding }) }
+    }
+  }
+
+  visible
+}
+
+fn cell_index(tile: Tile, column: Int, row: Int) -> Int {
+  require 0 <= column < tile_columns and 0 <= row < tile_rows
+
+  (tile / 3 * tile_rows + row) * columns + tile % 3 * tile_columns + column
+}
+
+fn is_middle(column: Int, row: Int) -> Bool {
+  row == middle_row and middle_column - 1 <= column <= middle_column + 1
+}
+
+fn is_under_letter(open_tiles: [Tile; 3], index: Size) -> Bool {
+  open_tiles.any(tile => (index - cell_index(tile, middle_column, middle_row)).abs() <= 1)
+}
+
+// Returns the three tiles that best keep the duel on the coast, in reading order.
+fn most_mixed_tiles(survey: [Sounding]) -> [Tile; 3] {
+  var tiles: [Tile; 9] = [0, 1, 2, 3, 4, 5, 6, 7, 8]
+  tiles.sort_by(tile => {
+    (scarcer, shallowest) = mix(survey, tile)
+    (-scarcer, -shallowest)
+  })
+
+  var best = [tiles[0], tiles[1], tiles[2]]
+  best.sort()
+  best
+}
+
+// Returns how many of a tile's cells have its scarcer terrain, and to break ties, how shallow its
+// sea gets. The middle cells are left out, or which tiles are open would hint at what they cover.
+fn mix(survey: [Sounding], tile: Tile) -> (Int, Int) {
+  var land = 0, sea = 0, shallowest = 0
+  for row in 0..tile_rows {
+    for column in 0..tile_columns {
+      if is_middle(column, row) { continue }
+      match survey[cell_index(tile, column, row)] {
+        :land => land += 1
+        :sea(squarings) => {
+          sea += 1
+          shallowest = max(shallowest, squarings)
+        }
+      }
+    }
+  }
+
+  (min(land, sea), shallowest)
+}
