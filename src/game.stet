@@ -2,10 +2,13 @@
 import random
 import ./chart { Chart, Choice }
 import ./plane { Point, Terrain, one }
+import ./sight { Probe, Sight }
 import ./view { Tile, View }
 
 // This is even and Sea begins, so Land crops last. That makes up for land being the harder to find.
 pub const crops = 8
+
+pub const probes_each = 3
 
 // This takes in the whole island, and divides exactly by three at every crop.
 const opening_radius = 57_000 * 3.pow(crops)
@@ -13,7 +16,16 @@ const opening_radius = 57_000 * 3.pow(crops)
 // A finished turn, and the view that it began with.
 pub data Turn { view: View, side: Terrain, choice: Choice, tile: Tile }
 
-pub type Game { pub readonly view: View, pub readonly turns: List<Turn> = [] }
+// A probe that was paid for. `turn` counts from 0.
+data Purchase { side: Terrain, turn: Int, choice: Choice }
+
+pub data NoProbesLeft {}
+
+pub type Game {
+  pub readonly view: View,
+  pub readonly turns: List<Turn> = [],
+  purchases: List<Purchase> = [],
+}
   claim @turns.size <= crops
 
   // The picture lies wholly inside every earlier one.
@@ -21,6 +33,10 @@ pub type Game { pub readonly view: View, pub readonly turns: List<Turn> = [] }
 
   // The sides take turns.
   claim every index, turn in @turns { (turn.side is :sea) == (index % 2 == 0) }
+
+  // Nobody gets more probes than their allowance, or has the other side pay for one.
+  claim every side: Terrain { @purchases.count(paid => paid.side == side) <= probes_each }
+  claim every paid in @purchases { (paid.side is :sea) == (paid.turn % 2 == 0) }
 
 // The seed shifts the opening picture, which cuts the coast in different places all the way down.
 pub fn Game.new(seed: Int) -> Game {
@@ -42,6 +58,7 @@ pub fn Game.crop(edit self, choice: Choice) {
   require not @is_over()
   claim @view == (old @view).crop((old self).chart().tile(choice))
   claim @turns.size == old @turns.size + 1
+  claim @purchases == old @purchases
 
   tile = @chart().tile(choice)
   @turns.push(Turn { view: @view, side: @mover(), choice, tile })
@@ -57,4 +74,96 @@ pub fn Game.winner(self) -> Terrain? {
   }
 
   if @is_over() { plane.terrain_at(@view.center) } else { none }
+}
+
+pub fn Game.probes_left(self, side: Terrain) -> Int {
+  claim 0 <= result <= probes_each
+
+  probes_each - @purchases.count(paid => paid.side == side)
+}
+
+fn Game.has_paid_for(self, choice: Choice) -> Bool {
+  @purchases.has(Purchase { side: @mover(), turn: @turns.size, choice })
+}
+
+// Pays for a probe, whose findings are then in `sight` for the rest of the turn.
+pub fn Game.buy_probe(edit self, choice: Choice) {
+  require not @is_over()
+  claim @view == old @view and @turns == old @turns
+  claim fails == (old @probes_left(@mover()) == 0 and not old @has_paid_for(choice))
+  claim succeeds == @has_paid_for(choice)
+
+  // A new probe costs its buyer exactly one, and a repeat or a refusal costs nothing.
+  claim if fails or old @has_paid_for(choice) {
+    @purchases == old @purchases
+  } else {
+    @purchases == old @purchases + [Purchase { side: @mover(), turn: @turns.size, choice }]
+  }
+
+  if @has_paid_for(choice) { return }
+  if @probes_left(@mover()) == 0 { fail NoProbesLeft {} }
+  @purchases.push(Purchase { side: @mover(), turn: @turns.size, choice })
+}
+
+fn probe(tile_view: View) -> Probe {
+  chart = Chart.of(tile_view)
+  under_letters = [
+    plane.terrain_at(tile_view.crop(chart.tile(:a)).center),
+    plane.terrain_at(tile_view.crop(chart.tile(:b)).center),
+    plane.terrain_at(tile_view.crop(chart.tile(:c)).center),
+  ]
+  Probe { chart, under_letters, center: plane.terrain_at(tile_view.center) }
+}
+
+fn Game.findings(self, chart: Chart, choice: Choice) -> Probe? {
+  if @has_paid_for(choice) { probe(@view.crop(chart.tile(choice))) } else { none }
+}
+
+// Returns all that the side whose turn it is may know.
+pub fn Game.sight(self) -> Sight {
+  claim result.chart == @chart()
+  claim every choice: Choice { (result.probe(choice) is not none) == @has_paid_for(choice) }
+
+  chart = @chart()
+  Sight {
+    side: @mover(),
+    crops_left: crops - @turns.size,
+    probes_left: @probes_left(@mover()),
+    probes: [@findings(chart, :a), @findings(chart, :b), @findings(chart, :c)],
+    chart,
+  }
+}
+
+// What the other side has probed makes no difference to what a player sees.
+pub proof fn probes_are_private(one_game: Game, other_game: Game) {
+  require one_game.view == other_game.view and one_game.turns == other_game.turns
+  require one_game.purchases.filter(paid => paid.side == one_game.mover())
+    == other_game.purchases.filter(paid => paid.side == one_game.mover())
+
+  claim one_game.sight() == other_game.sight()
+
+  spec side = one_game.mover()
+  spec own = one_game.purchases.filter(paid => paid.side == side)
+  prove one_game.purchases.count(paid => paid.side == side) == own.size
+  prove other_game.purchases.count(paid => paid.side == side) == own.size
+  prove every choice: Choice {
+    one_game.has_paid_for(choice) == own.has(Purchase { side, turn: one_game.turns.size, choice })
+  }
+  prove every choice: Choice {
+    other_game.has_paid_for(choice) == own.has(Purchase { side, turn: one_game.turns.size, choice })
+  }
+}
+
+// A probe foretells the next picture. Its center is the verdict if that crop is the last, and
+// what's under a letter is the verdict if that letter is then chosen as the last.
+pub fn probes_never_lie(take game: Game, first: Choice, second: Choice) -> Bool {
+  require not game.is_over()
+  claim result
+
+  found = game.sight().probe(first) else return true
+  game.crop(first)
+  if game.chart() != found.chart { return false }
+  if game.is_over() { return game.winner() == found.center }
+  game.crop(second)
+  not game.is_over() or game.winner() == found.under(second)
 }

@@ -16,3 +16,38 @@ test "a seed fixes the opening" {
   expect Game.new(7) == Game.new(7)
   expect Game.new(7).view != Game.new(8).view
 }
+
+test "each side has three probes for the whole duel, and a repeat is free" {
+  var game = Game.new(1)
+  game.buy_probe(:a)
+  game.buy_probe(:a)
+  game.buy_probe(:c)
+  expect (game.probes_left(:sea), game.probes_left(:land)) == (1, 3)
+
+  game.crop(:a)
+  expect game.sight().probes.all(found => found is none)
+  game.crop(:b)
+  expect game.sight().probes.all(found => found is none)
+
+  game.buy_probe(:b)
+  expect game.buy_probe(:a) fails NoProbesLeft {}
+  game.buy_probe(:b)
+  expect game.sight().probes.map(found => found is not none) == [false, true, false]
+  expect (game.probes_left(:sea), game.probes_left(:land)) == (0, 3)
+}
+
+test "probes on the last two turns foretell the verdict" (seed: Int, choices: [Choice; 8]) {
+  var game = Game.new(seed)
+  for choice in choices[..6] { game.crop(choice) }
+
+  game.buy_probe(choices[6])
+  by_sea = game.sight().probe(choices[6]) else panic("Sea paid for it")
+  game.crop(choices[6])
+  expect game.chart() == by_sea.chart
+
+  game.buy_probe(choices[7])
+  by_land = game.sight().probe(choices[7]) else panic("Land paid for it")
+  game.crop(choices[7])
+  expect game.winner() == by_sea.under(choices[7])
+  expect game.winner() == by_land.center
+}

@@ -1,0 +1,23 @@
+// What a player knows when it's their turn. None of it holds coordinates.
+import ./chart { Chart, Choice }
+import ./plane { Terrain }
+
+// A private look at one tile, three times as fine as the public picture.
+pub data Probe {
+  chart: Chart,                 // the picture that cropping to this tile would give
+  under_letters: [Terrain; 3],  // the center of each open tile in that picture
+  center: Terrain,              // the center of this tile itself
+}
+
+pub data Sight {
+  side: Terrain,
+  crops_left: Int,  // This counts both sides' crops, including the one that's being chosen.
+  probes_left: Int,
+  chart: Chart,
+  probes: [Probe?; 3],
+}
+
+pub fn Probe.under(self, choice: Choice) -> Terrain { @under_letters[Int(choice)] }
+
+// Returns what the player's probe of this tile found, or none if they haven't paid for one.
+pub fn Sight.probe(self, choice: Choice) -> Probe? { @probes[Int(choice)] }
