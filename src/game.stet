@@ -149,6 +149,7 @@ pub proof fn probes_are_private(one_game: Game, other_game: Game) {
   prove every choice: Choice {
     one_game.has_paid_for(choice) == own.has(Purchase { side, turn: one_game.turns.size, choice })
   }
+
   prove every choice: Choice {
     other_game.has_paid_for(choice) == own.has(Purchase { side, turn: one_game.turns.size, choice })
   }
