@@ -1,6 +1,8 @@
-// What a player knows when it's their turn. None of it holds coordinates.
+// What a player knows and can do when it's their turn. None of it holds coordinates.
 import ./chart { Chart, Choice }
 import ./plane { Terrain }
+
+pub type Action = probe(Choice) | crop(Choice)
 
 // A private look at one tile, three times as fine as the public picture.
 pub data Probe {
