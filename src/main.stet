@@ -1,7 +1,8 @@
 // Land or Sea Zoom: a cropping duel on a fractal coastline.
-import ./plane { Point }
+import ./draw
+import ./game { Game }
 
 fn main() -> u8 {
-  Console.print("The origin is {plane.terrain_at(Point { x: 0, y: 0 })}.")
+  Console.print(draw.coarse(Game.new(1).chart()))
   0
 }

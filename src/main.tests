@@ -1,8 +1,8 @@
 // These tests run the real main on a simulated machine.
-import server/scenarios { CommandResult, run_command }
+import server/scenarios { run_command }
 
-test "the origin is land" with scenarios {
+test "it draws the opening" with scenarios {
   scenarios.run(main, autostart: false, () => {
-    expect run_command("") == CommandResult { stdout: "The origin is land.\n" }
+    expect run_command("").stdout.contains("####[B]####")
   })
 }

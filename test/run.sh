@@ -3,4 +3,4 @@
 set -e
 
 "$PROGRAM" > out
-grep -q 'The origin is land' out
+grep -qF '[B]' out
