@@ -1,8 +1,107 @@
 // These tests run the real main on a simulated machine.
-import server/scenarios { run_command }
+import server/scenarios { CommandResult, becomes_true, run_command, start_command }
 
-test "it draws the opening" with scenarios {
-  scenarios.run(main, autostart: false, () => {
-    expect run_command("").stdout.contains("####[B]####")
+fn with_tool(scene: fn()) { scenarios.run(main, autostart: false, scene) }
+
+// Returns what a duel prints when the player types these lines.
+fn transcript(arguments: Str, lines: [Str]) -> Text {
+  result = run_command(arguments, input: lines.map(line => "{line}\n").join(""))
+  expect (result.exit_code, result.stderr) == (0, "")
+  result.stdout
+}
+
+fn lines_starting(output: Str, starts: [Str]) -> List<Text> {
+  output.lines().filter(line => starts.any(start => line.starts_with(start))).map(line => "{line}")
+}
+
+fn crops_made(output: Str) -> List<Text> {
+  lines_starting(output, ["Sea crops", "Sea uses", "Land crops", "Land uses"])
+}
+
+test "a whole duel, which the player's probes win" with scenarios {
+  with_tool(() => {
+    output = transcript("--seed 5", ["a", "b", "p a", "c", "p a", "p b", "p c", "b"])
+    expect crops_made(output) == [
+      "Sea crops to C.",
+      "Land crops to A.",
+      "Sea crops to A.",
+      "Land crops to B.",
+      "Sea uses 1 probe, and crops to B.",
+      "Land uses 1 probe, and crops to C.",
+      "Sea uses 2 probes, and crops to C.",
+      "Land uses 2 probes, and crops to B.",
+    ]
+    expect lines_starting(output, ["Its center", "If you crop", "You have no", "The final"]) == [
+      "Its center is sea. Under the letters that would come next: A sea, B land, C sea.",
+      "If you crop here, the final point is sea.",
+      "If you crop here, the final point is land.",
+      "You have no probes left.",
+      "The final point is land. You win!",
+    ]
+  })
+}
+
+test "the same duel is lost by another last crop" with scenarios {
+  with_tool(() => {
+    output = transcript("--seed 5", ["a", "b", "c", "a"])
+    expect output.ends_with("The final point is sea. The computer wins.\n")
+
+    // The computer used three probes, but only the eight public pictures were drawn.
+    expect output.count("[A]") == 8
+  })
+}
+
+table Harmless | line: Str {
+  blank        | ""
+  typo         | "probe d"
+  two_letters  | "a b"
+  look         | "look"
+  help         | "help"
+}
+
+test "a stray line costs neither a turn nor a probe" (stray: Harmless, side: Terrain)
+    with scenarios {
+  with_tool(() => {
+    plain = transcript("--seed 2 --side {side}", ["a", "p b", "c", "b", "a"])
+    noisy =
+      transcript("--seed 2 --side {side}", ["a", stray.line, "p b", stray.line, "c", "b", "a"])
+    expect crops_made(plain).size == 8
+    expect crops_made(noisy) == crops_made(plain)
+    expect noisy.lines().last() == plain.lines().last()
+  })
+}
+
+test "the player's probes don't change how the computer plays" (side: Terrain) with scenarios {
+  with_tool(() => {
+    theirs = if side is :land { ["Sea crops", "Sea uses"] } else { ["Land crops", "Land uses"] }
+    blind = transcript("--seed 3 --side {side}", ["a", "b", "c", "a"])
+    probing = transcript("--seed 3 --side {side}", ["a", "b", "p a", "p c", "c", "p a", "a"])
+    expect lines_starting(blind, theirs).size == 4
+    expect lines_starting(probing, theirs) == lines_starting(blind, theirs)
+  })
+}
+
+test "quitting, or the end of the input, leaves the duel unfinished" with scenarios {
+  with_tool(() => {
+    expect transcript("", ["a", "quit", "b"]).ends_with("The duel is left unfinished.\n")
+    expect transcript("--side sea", []).ends_with("The duel is left unfinished.\n")
+  })
+}
+
+test "the prompt appears before the program waits for its answer" with scenarios {
+  with_tool(() => {
+    process = start_command("--side sea", has_terminal: true)
+    expect becomes_true(1s, () => process.terminal_output().contains("(3 probes left)"))
+    process.type_text("p a\n")
+    expect becomes_true(1s, () => process.terminal_output().contains("(2 probes left)"))
+    process.type_text("quit\n")
+    expect process.wait_for_exit(1s) == 0
+  })
+}
+
+test "a wrong option is refused" with scenarios {
+  with_tool(() => {
+    expect run_command(each("--side air", "--seed x"))
+      is CommandResult { exit_code: 2, stdout: "", .. }
   })
 }

@@ -1,6 +1,19 @@
 #!/bin/sh
-# Runs the built program, $PROGRAM, in an empty folder.
-set -e
+# Plays the built program, $PROGRAM, in an empty folder.
+set -eu
 
-"$PROGRAM" > out
-grep -qF '[B]' out
+# Either side can finish a duel, whatever the seed, and a seed repeats it exactly.
+for seed in 0 5 -9223372036854775808 9223372036854775807; do
+  for side in land sea; do
+    printf 'a\np b\nb\nc\np a\na\n' > moves
+    "$PROGRAM" --side $side --seed=$seed < moves > first
+    "$PROGRAM" --side $side --seed=$seed < moves > second
+    cmp first second
+    tail -n 1 first | grep -q '^The final point is'
+  done
+done
+
+# A huge line and a line that isn't text are just mistakes, and the duel goes on.
+{ head -c 20000000 /dev/zero | tr '\0' x; printf '\n\377\376\na\r\nb\nc\na'; } | "$PROGRAM" > out
+test "$(grep -c "^That isn't a command" out)" = 2
+tail -n 1 out | grep -q '^The final point is'

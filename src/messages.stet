@@ -1,0 +1,73 @@
+// What the program says to the player.
+import ./chart { Choice }
+import ./draw
+import ./game { Game, crops, probes_each }
+import ./plane { Terrain }
+import ./sight { Probe }
+
+pub const help = """
+  # is land. All else is sea, dotted where it's shallow.
+  Sea and Land take turns to crop the picture to one of its lettered tiles,
+  which are the three with the most even mix of land and sea. Land crops last.
+  The point under the last letter chosen decides the duel, by where it lies.
+  A probe shows a tile in finer detail, and what's under its letter, to you alone.
+
+    a, b or c    crop to that tile
+    probe a      probe that tile (or just: p a)
+    look         show the picture again
+    help         show these rules again
+    quit         leave the duel
+  """
+
+pub const not_understood = "That isn't a command. Try: a, b, c, probe a, look, help or quit."
+pub const no_probes_left = "You have no probes left."
+pub const unfinished = "The duel is left unfinished."
+
+pub fn welcome(player: Terrain, seed: Int) -> Text {
+  """
+    LAND OR SEA ZOOM (seed {seed})
+
+    {help}
+
+    You are {player.title}. There are {crops} crops, and each side has {probes_each} probes in all.
+    """
+}
+
+fn magnification(crops_made: Int) -> Text { "x{3.pow(crops_made).with_commas()}" }
+
+pub fn public_picture(duel: Game) -> Text {
+  made = duel.turns.size
+  probes = "Sea {duel.probes_left(:sea)}, Land {duel.probes_left(:land)}"
+  """
+
+    Crop {made + 1} of {crops}, at {magnification(made)}. {duel.mover().title} to choose. Probes: {probes}.
+    {draw.coarse(duel.chart())}
+    """
+}
+
+pub fn prompt(probes_left: Int) -> Text {
+  if probes_left == 0 { return "Crop to a, b or c." }
+  "Crop to a, b or c, or probe one first ({probes_left.with_noun("probe", "probes")} left)."
+}
+
+pub fn findings(choice: Choice, found: Probe, crops_left: Int) -> Text {
+  summary = if crops_left == 1 {
+    "If you crop here, the final point is {found.center}."
+  } else {
+    under = Choice.all.map(next => "{next.letter} {found.under(next)}").join(", ")
+    "Its center is {found.center}. Under the letters that would come next: {under}."
+  }
+
+  "\nYour probe inside {choice.letter}:\n{draw.coarse(found.chart)}\n{summary}"
+}
+
+// This says how many probes were used, but never where or what they found.
+pub fn crop_made(side: Terrain, probes_used: Int, choice: Choice) -> Text {
+  if probes_used == 0 { return "{side.title} crops to {choice.letter}." }
+  "{side.title} uses {probes_used.with_noun("probe", "probes")}, and crops to {choice.letter}."
+}
+
+pub fn verdict(winner: Terrain, player: Terrain) -> Text {
+  outcome = if winner == player { "You win!" } else { "The computer wins." }
+  "The final point is {winner}. {outcome}"
+}
