@@ -30,3 +30,31 @@ test "a picture can be all land or all sea" {
   picture = coarse(Chart.from_survey(survey_with_land([each(0, 55); 9])))
   expect picture.lines().map(line => line.size) == List.filled(19, 37)
 }
+
+test "a whole picture outlines the crop" {
+  expect whole(List.filled(9 * 9, Sounding.land), 9, :outline(5)) == """
+    +---------+
+    |#########|
+    |#########|
+    |#########|
+    |######+-+|
+    |######|#||
+    |######+-+|
+    |#########|
+    |#########|
+    |#########|
+    +---------+
+    """
+}
+
+test "arrows point at the center without hiding it" {
+  var survey = List.filled(9 * 3, Sounding.sea(1))
+  survey[13] = :land
+  expect whole(survey, 9, :center) == """
+    +---------+
+    |    v    |
+    | -->#<-- |
+    |    ^    |
+    +---------+
+    """
+}

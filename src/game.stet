@@ -86,6 +86,14 @@ fn Game.has_paid_for(self, choice: Choice) -> Bool {
   @purchases.has(Purchase { side: @mover(), turn: @turns.size, choice })
 }
 
+// Returns the tiles that were probed on a turn, but only once the duel is over.
+pub fn Game.probed_on(self, turn: Int) -> List<Choice> {
+  require @is_over()
+  proved require @is_over()
+
+  @purchases.filter(paid => paid.turn == turn).map(paid => paid.choice)
+}
+
 // Pays for a probe, whose findings are then in `sight` for the rest of the turn.
 pub fn Game.buy_probe(edit self, choice: Choice) {
   require not @is_over()

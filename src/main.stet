@@ -75,8 +75,12 @@ fn main() -> u8 {
 
   var duel = Game.new(seed)
   winner = play(edit duel, options.side) catch e { return io.report(1, "land-or-sea: {e}") }
-  Console.print(
-    if winner is some(side) { messages.verdict(side, options.side) } else { messages.unfinished }
-  )
+  if winner is some(side) {
+    Console.print(messages.descent(duel))
+    Console.print(messages.verdict(side, options.side))
+  } else {
+    Console.print(messages.unfinished)
+  }
+
   0
 }

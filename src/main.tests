@@ -105,3 +105,31 @@ test "a wrong option is refused" with scenarios {
       is CommandResult { exit_code: 2, stdout: "", .. }
   })
 }
+
+test "the descent retraces every crop in sharper detail, and tells the probes" with scenarios {
+  with_tool(() => {
+    output = transcript("--seed 5", ["a", "b", "p a", "c", "p a", "p b", "b"])
+    (during, some(descent)) = output.cut_text("THE DESCENT") else panic("there's no descent")
+    expect not during.contains("probed")
+    expect lines_starting(descent, ["x"]) == [
+      "x1: Sea cropped to C.",
+      "x3: Land cropped to A.",
+      "x9: Sea cropped to A.",
+      "x27: Land cropped to B.",
+      "x81: Sea probed A, then cropped to B.",
+      "x243: Land probed A, then cropped to C.",
+      "x729: Sea probed A and B, then cropped to C.",
+      "x2,187: Land probed A and B, then cropped to B.",
+      "x6,561: the arrows mark the final point.",
+    ]
+    expect lines_starting(descent, ["|"]).map(line => line.size) == List.filled(9 * 33, 77)
+    expect output.lines().all(line => line.size <= 80)
+  })
+}
+
+test "the last picture agrees with the verdict" (seed: u8, moves: [Choice; 4]) with scenarios {
+  with_tool(() => {
+    output = transcript("--seed {seed}", moves.map(choice => choice.letter))
+    expect output.contains("->#<-") == output.contains("The final point is land.")
+  })
+}

@@ -4,6 +4,7 @@ import ./draw
 import ./game { Game, crops, probes_each }
 import ./plane { Terrain }
 import ./sight { Probe }
+import ./view { View }
 
 pub const help = """
   # is land. All else is sea, dotted where it's shallow.
@@ -65,6 +66,32 @@ pub fn findings(choice: Choice, found: Probe, crops_left: Int) -> Text {
 pub fn crop_made(side: Terrain, probes_used: Int, choice: Choice) -> Text {
   if probes_used == 0 { return "{side.title} crops to {choice.letter}." }
   "{side.title} uses {probes_used.with_noun("probe", "probes")}, and crops to {choice.letter}."
+}
+
+// The descent's pictures have five times the coarse picture's cells, and fit in 80 columns.
+const sharp_columns = 75
+const sharp_rows = 33
+
+fn sharp_picture(view: View, highlight: draw.Highlight) -> Text {
+  draw.whole(view.survey(sharp_columns, sharp_rows), sharp_columns, highlight)
+}
+
+// Tells the story of a finished duel, with each picture drawn sharper and the probes made known.
+pub fn descent(duel: Game) -> Text {
+  proved require duel.is_over()
+
+  var text = "\nTHE DESCENT\n"
+  for index, turn in duel.turns {
+    letters = duel.probed_on(index).map(choice => choice.letter).join(" and ")
+    probing = if letters.is_empty() { "" } else { " probed {letters}, then" }
+    text.add(
+      "\n{magnification(index)}: {turn.side.title}{probing} cropped to {turn.choice.letter}.\n"
+    )
+    text.add("{sharp_picture(turn.view, :outline(turn.tile))}\n")
+  }
+
+  text.add("\n{magnification(crops)}: the arrows mark the final point.\n")
+  text + sharp_picture(duel.view, :center)
 }
 
 pub fn verdict(winner: Terrain, player: Terrain) -> Text {
