@@ -1,6 +1,6 @@
 // The rules of the duel.
 import random
-import ./chart { Chart, Choice }
+import ./chart { Chart, Choice, columns, rows }
 import ./plane { Point, Terrain, one }
 import ./sight { Probe, Sight }
 import ./view { Tile, View }
@@ -114,13 +114,14 @@ pub fn Game.buy_probe(edit self, choice: Choice) {
 }
 
 fn probe(tile_view: View) -> Probe {
-  chart = Chart.of(tile_view)
+  survey = tile_view.survey(columns, rows)
+  chart = Chart.from_survey(survey)
   under_letters = [
     plane.terrain_at(tile_view.crop(chart.tile(:a)).center),
     plane.terrain_at(tile_view.crop(chart.tile(:b)).center),
     plane.terrain_at(tile_view.crop(chart.tile(:c)).center),
   ]
-  Probe { chart, under_letters, center: plane.terrain_at(tile_view.center) }
+  Probe { survey, chart, under_letters, center: plane.terrain_at(tile_view.center) }
 }
 
 fn Game.findings(self, chart: Chart, choice: Choice) -> Probe? {

@@ -133,3 +133,10 @@ test "the last picture agrees with the verdict" (seed: u8, moves: [Choice; 4]) w
     expect output.contains("->#<-") == output.contains("The final point is land.")
   })
 }
+
+test "a probe on the last turn points at the final point" with scenarios {
+  with_tool(() => {
+    expect transcript("--seed 5", ["a", "b", "c", "p b"]).contains("->#<-")
+    expect not transcript("--seed 5", ["a", "b", "c", "p a"]).contains("->#<-")
+  })
+}

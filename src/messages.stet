@@ -52,14 +52,15 @@ pub fn prompt(probes_left: Int) -> Text {
 }
 
 pub fn findings(choice: Choice, found: Probe, crops_left: Int) -> Text {
-  summary = if crops_left == 1 {
-    "If you crop here, the final point is {found.center}."
-  } else {
-    under = Choice.all.map(next => "{next.letter} {found.under(next)}").join(", ")
-    "Its center is {found.center}. Under the letters that would come next: {under}."
+  heading = "\nYour probe inside {choice.letter}:"
+  if crops_left == 1 {
+    picture = draw.whole(found.survey, chart.columns, :center)
+    return "{heading}\n{picture}\nIf you crop here, the final point is {found.center}."
   }
 
-  "\nYour probe inside {choice.letter}:\n{draw.coarse(found.chart)}\n{summary}"
+  under = Choice.all.map(next => "{next.letter} {found.under(next)}").join(", ")
+  summary = "Its center is {found.center}. Under the letters that would come next: {under}."
+  "{heading}\n{draw.coarse(found.chart)}\n{summary}"
 }
 
 // This says how many probes were used, but never where or what they found.

@@ -1,13 +1,14 @@
 // What a player knows and can do when it's their turn. None of it holds coordinates.
 import ./chart { Chart, Choice }
-import ./plane { Terrain }
+import ./plane { Sounding, Terrain }
 
 pub type Action = probe(Choice) | crop(Choice)
 
 // A private look at one tile, three times as fine as the public picture.
 pub data Probe {
-  chart: Chart,                 // the picture that cropping to this tile would give
-  under_letters: [Terrain; 3],  // the center of each open tile in that picture
+  survey: List<Sounding>,       // the tile's own picture, with nothing covered
+  chart: Chart,                 // that picture as it would be shown after a crop to this tile
+  under_letters: [Terrain; 3],  // the center of each open tile in it
   center: Terrain,              // the center of this tile itself
 }
 

@@ -26,6 +26,6 @@ pub fn sight_of(land_cells: [Int; 3], crops_left: Int, probes_left: Int = 3) -> 
 
 // A probe that found this terrain at the tile's center and under every letter.
 pub fn probe_finding(terrain: Terrain) -> Probe {
-  chart = Chart.from_survey(survey_with_land([if terrain is :land { 55 } else { 0 }; 9]))
-  Probe { chart, under_letters: [terrain; 3], center: terrain }
+  survey = survey_with_land([if terrain is :land { 55 } else { 0 }; 9])
+  Probe { survey, chart: Chart.from_survey(survey), under_letters: [terrain; 3], center: terrain }
 }
