@@ -51,3 +51,18 @@ test "probes on the last two turns foretell the verdict" (seed: Int, choices: [C
   expect game.winner() == by_sea.under(choices[7])
   expect game.winner() == by_land.center
 }
+
+test "no public picture gives away the final point" (seed: Int, choices: [Choice; 8]) {
+  var game = Game.new(seed)
+  for choice in choices { game.crop(choice) }
+
+  for turn in game.turns {
+    shown = Chart.of(turn.view)
+    for tile in 0..9 {
+      for cell in shown.visible_cells(tile) {
+        (column, row) = (tile % 3 * 11 + cell.column, tile / 3 * 5 + cell.row)
+        expect turn.view.point_at(column, 33, row, 15) != game.view.center
+      }
+    }
+  }
+}
