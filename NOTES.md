@@ -15,3 +15,19 @@
 5. What I probe stays private until the duel is over.
 6. We take turns, and the side that the final point lies on wins.
 7. A mistyped line costs me neither a turn nor a probe.
+
+## Other rules
+- A point is land if z = z² + point stays within 2 of the origin for 500 rounds, in whole steps of
+  2^-28. Every picture uses that test too.
+- A letter covers the three cells in the middle of its tile. No tile's middle cells count toward its
+  mix.
+- Tiles that are equally mixed are ranked by their shallowest sea, and then in reading order. Three
+  are always open, even with no coast in sight.
+- A probe shows the picture that the crop would give, the terrain at its center, and the terrain
+  under each of its letters. On the last turn it points at the final point instead.
+- A turn may have several probes. Repeating one on the same turn is free.
+- How many probes each side has left is public. Which tiles were probed is told at the finish.
+- Without `--seed`, the opening is random, and its seed is printed. The computer uses no chance.
+- Shading compares a sea cell with the others in its picture, so it differs between pictures.
+- Quitting, or the end of the input, leaves the duel unfinished and exits with 0. Input that can't be
+  read exits with 1, and a wrong option with 2.
