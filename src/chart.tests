@@ -1,5 +1,4 @@
-import arrays
-import ./sketches { survey_with_land }
+import ./sketches { LandCells, survey_with_land }
 
 fn open_tiles(survey: [Sounding]) -> List<Tile> {
   chart = Chart.from_survey(survey)
@@ -23,10 +22,8 @@ test "there are three choices even with no coast in sight" {
   expect open_tiles(survey_with_land([each(0, 55); 9])) == [0, 1, 2]
 }
 
-type LandCells = Int where 0 <= it <= 55
-
 test "what the letters cover leaves no trace, and all else is shown" (land: [LandCells; 9]) {
-  survey = survey_with_land(arrays.map(land, count => Int(count)))
+  survey = survey_with_land(land)
   chart = Chart.from_survey(survey)
   expect chart.cells.count(cell => cell is none) == 9
 

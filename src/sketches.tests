@@ -3,8 +3,10 @@ import ./chart { Chart }
 import ./plane { Sounding, Terrain }
 import ./sight { Probe, Sight }
 
+pub type LandCells = Int where 0 <= it <= 55
+
 // In each tile, this many cells are land, counting in reading order from its top left.
-pub fn survey_with_land(land_cells: [Int; 9]) -> List<Sounding> {
+pub fn survey_with_land(land_cells: [LandCells; 9]) -> List<Sounding> {
   List.filled_by(33 * 15, index => {
     (column, row) = (index % 33, index / 33)
     is_land = row % 5 * 11 + column % 11 < land_cells[row / 5 * 3 + column / 11]
@@ -13,7 +15,7 @@ pub fn survey_with_land(land_cells: [Int; 9]) -> List<Sounding> {
 }
 
 // A player's turn, at which A, B and C have this many cells of land and nothing has been probed.
-pub fn sight_of(land_cells: [Int; 3], crops_left: Int, probes_left: Int = 3) -> Sight {
+pub fn sight_of(land_cells: [LandCells; 3], crops_left: Int, probes_left: Int = 3) -> Sight {
   [a, b, c] = land_cells
   Sight {
     side: if crops_left % 2 == 0 { :sea } else { :land },
