@@ -27,7 +27,26 @@ pub type Chart {
   open_tiles: [Tile; 3],
 } where cells.size == columns * rows
 
-pub fn Chart.of(view: View) -> Chart { Chart.from_survey(view.survey(columns, rows)) }
+// Says that a letter covers the three middle cells of each open tile, and that every other cell is
+// the land test of its own point.
+pub spec fn Chart.shows(self, view: View) -> Bool {
+  every tile: Tile {
+    every row in 0..tile_rows {
+      every column in 0..tile_columns {
+        point =
+          view.point_at(tile % 3 * tile_columns + column, columns, tile / 3 * tile_rows + row, rows)
+        is_covered = @open_tiles.has(tile) and row == 2 and 4 <= column <= 6
+        @cell(tile, column, row) == if is_covered { none } else { some(plane.sound(point)) }
+      }
+    }
+  }
+}
+
+pub fn Chart.of(view: View) -> Chart {
+  claim result.shows(view)
+
+  Chart.from_survey(view.survey(columns, rows))
+}
 
 pub fn Chart.from_survey(survey: [Sounding]) -> Chart {
   require survey.size == columns * rows
@@ -36,6 +55,9 @@ pub fn Chart.from_survey(survey: [Sounding]) -> Chart {
   claim every choice: Choice {
     result.cell(result.tile(choice), middle_column, middle_row) is none
   }
+
+  // The letters are on three different tiles, in reading order.
+  claim result.tile(:a) < result.tile(:b) < result.tile(:c)
 
   open_tiles = most_mixed_tiles(survey)
   cells = List.filled_by(survey.size, index => {
@@ -78,14 +100,18 @@ fn is_under_letter(open_tiles: [Tile; 3], index: Size) -> Bool {
 
 // Returns the three tiles that best keep the duel on the coast, in reading order.
 fn most_mixed_tiles(survey: [Sounding]) -> [Tile; 3] {
+  claim result[0] < result[1] < result[2]
+
   var tiles: [Tile; 9] = [0, 1, 2, 3, 4, 5, 6, 7, 8]
   tiles.sort_by(tile => {
     (scarcer, shallowest) = mix(survey, tile)
     (-scarcer, -shallowest)
   })
 
+  prove tiles[0] != tiles[1] and tiles[0] != tiles[2] and tiles[1] != tiles[2]
   var best = [tiles[0], tiles[1], tiles[2]]
   best.sort()
+  prove best[0] != best[1] and best[1] != best[2]
   best
 }
 

@@ -28,11 +28,32 @@ pub fn Sounding.terrain(self) -> Terrain {
   }
 }
 
+// Where z is after this many squarings, in arithmetic that can't overflow.
+spec fn orbit(point: Point, squarings: Int) -> (Int, Int) {
+  if squarings <= 0 { return (point.x, point.y) }
+  (x, y) = orbit(point, squarings - 1)
+  ((x * x - y * y) / one + point.x, 2 * x * y / one + point.y)
+}
+
+spec fn is_far_out(point: Point, squarings: Int) -> Bool {
+  (x, y) = orbit(point, squarings)
+  x * x + y * y > (2 * one) * (2 * one)
+}
+
 // Starts at z = point, and repeats z = z² + point until z is more than 2 from the origin.
 pub fn sound(point: Point) -> Sounding {
+  claim match result {
+    :land => every step in 0..max_squarings { not is_far_out(point, step) }
+    :sea(count) => 0 <= count < max_squarings
+      and is_far_out(point, count)
+      and every step in 0..count { not is_far_out(point, step) }
+  }
+
   var x: Int = point.x, y: Int = point.y
   for squarings in 0..max_squarings {
     invariant -7 * one <= x <= 7 * one and -7 * one <= y <= 7 * one
+    invariant (x, y) == orbit(point, squarings)
+    invariant every step in 0..squarings { not is_far_out(point, step) }
 
     if x * x + y * y > 4 * one * one { return :sea(squarings) }
     next_x = (x * x - y * y) / one + point.x
@@ -43,4 +64,8 @@ pub fn sound(point: Point) -> Sounding {
   :land
 }
 
-pub fn terrain_at(point: Point) -> Terrain { sound(point).terrain() }
+pub fn terrain_at(point: Point) -> Terrain {
+  claim (result is :land) == (sound(point) is :land)
+
+  sound(point).terrain()
+}

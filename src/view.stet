@@ -30,7 +30,9 @@ pub fn View.crop(self, tile: Tile) -> View {
     if result.contains(point) { @contains(point) }
   }
 
+  // It's the very ninth that was asked for.
   claim result.radius == @radius / 3
+  claim result.center == @point_at(tile % 3, 3, tile / 3, 3)
 
   step = 2 * @radius / 3
   center = Point { x: @center.x + (tile % 3 - 1) * step, y: @center.y - (tile / 3 - 1) * step }
@@ -50,15 +52,29 @@ pub fn View.point_at(self, column: Int, columns: Extent, row: Int, rows: Extent)
   require 0 <= column < columns and 0 <= row < rows
   claim @contains(result)
 
+  // Measured from the left edge and from the top, it's less than a step from the cell's middle.
+  claim ((result.x - (@center.x - @radius)) * columns - (2 * column + 1) * @radius).abs() < columns
+  claim ((@center.y + @radius - result.y) * rows - (2 * row + 1) * @radius).abs() < rows
+
   Point {
     x: @center.x + cell_offset(@radius, column, columns),
     y: @center.y - cell_offset(@radius, row, rows),
   }
 }
 
+// Says that each cell of a grid, in reading order, holds the land test of that cell's middle.
+pub spec fn View.is_shown_by(self, cells: [Sounding], columns: Extent, rows: Extent) -> Bool {
+  cells.size == columns * rows and every row in 0..rows {
+    every column in 0..columns {
+      cells[row * columns + column] == plane.sound(@point_at(column, columns, row, rows))
+    }
+  }
+}
+
 // Tests the middle of each cell of a grid, in reading order.
 pub fn View.survey(self, columns: Extent, rows: Extent) -> List<Sounding> {
   claim result.size == columns * rows
+  claim @is_shown_by(result, columns, rows)
 
   List.filled_by(columns * rows, cell => {
     plane.sound(@point_at(cell % columns, columns, cell / columns, rows))
