@@ -31,6 +31,12 @@ pub type Game {
   // The picture lies wholly inside every earlier one.
   claim every turn in @turns { @view.lies_inside(turn.view) }
 
+  // The turns retrace the descent: each one's tile is the picture that came next.
+  claim every index, turn in @turns {
+    turn.view.crop(turn.tile)
+      == if index + 1 < @turns.size { @turns[index + 1].view } else { @view }
+  }
+
   // The sides take turns.
   claim every index, turn in @turns { (turn.side is :sea) == (index % 2 == 0) }
 
@@ -38,8 +44,14 @@ pub type Game {
   claim every side: Terrain { @purchases.count(paid => paid.side == side) <= probes_each }
   claim every paid in @purchases { (paid.side is :sea) == (paid.turn % 2 == 0) }
 
+  // Nobody pays twice for the same probe, or holds one for a turn that's still to come.
+  claim every paid in @purchases { @purchases.count(other => other == paid) == 1 }
+  claim every paid in @purchases { 0 <= paid.turn <= @turns.size }
+
 // The seed shifts the opening picture, which cuts the coast in different places all the way down.
 pub fn Game.new(seed: Int) -> Game {
+  claim result.turns.is_empty() and result.purchases.is_empty()
+
   var rng = random.new(seed)
   shift = one / 4
   center = Point { x: -7 * one / 10 + rng.between(-shift, shift), y: rng.between(-shift, shift) }
@@ -52,13 +64,23 @@ pub fn Game.mover(self) -> Terrain {
   if @turns.size % 2 == 0 { :sea } else { :land }
 }
 
-pub fn Game.chart(self) -> Chart { Chart.of(@view) }
+pub fn Game.chart(self) -> Chart {
+  claim result.shows(@view)
+
+  Chart.of(@view)
+}
 
 pub fn Game.crop(edit self, choice: Choice) {
   require not @is_over()
   claim @view == (old @view).crop((old self).chart().tile(choice))
   claim @turns.size == old @turns.size + 1
   claim @purchases == old @purchases
+
+  // The turn is recorded as it was played, and the earlier ones are left alone.
+  claim @turns
+    == old @turns + [
+      Turn { view: old @view, side: old @mover(), choice, tile: Chart.of(old @view).tile(choice) },
+    ]
 
   tile = @chart().tile(choice)
   @turns.push(Turn { view: @view, side: @mover(), choice, tile })
@@ -78,11 +100,14 @@ pub fn Game.winner(self) -> Terrain? {
 
 pub fn Game.probes_left(self, side: Terrain) -> Int {
   claim 0 <= result <= probes_each
+  claim result + @purchases.count(paid => paid.side == side) == probes_each
 
   probes_each - @purchases.count(paid => paid.side == side)
 }
 
 fn Game.has_paid_for(self, choice: Choice) -> Bool {
+  claim result == @purchases.any(paid => paid.turn == @turns.size and paid.choice == choice)
+
   @purchases.has(Purchase { side: @mover(), turn: @turns.size, choice })
 }
 
@@ -90,6 +115,9 @@ fn Game.has_paid_for(self, choice: Choice) -> Bool {
 pub fn Game.probed_on(self, turn: Int) -> List<Choice> {
   require @is_over()
   proved require @is_over()
+  claim every choice: Choice {
+    result.has(choice) == @purchases.any(paid => paid.turn == turn and paid.choice == choice)
+  }
 
   @purchases.filter(paid => paid.turn == turn).map(paid => paid.choice)
 }
