@@ -141,7 +141,20 @@ pub fn Game.buy_probe(edit self, choice: Choice) {
   @purchases.push(Purchase { side: @mover(), turn: @turns.size, choice })
 }
 
+// Says that all of a probe's findings are the land test of the points that they stand for.
+spec fn tells_truth(found: Probe, tile_view: View) -> Bool {
+  tile_view.is_shown_by(found.survey, columns, rows)
+    and found.chart.shows(tile_view)
+    and found.center == plane.terrain_at(tile_view.center)
+    and every next: Choice {
+      found.under(next) == plane.terrain_at(tile_view.crop(found.chart.tile(next)).center)
+    }
+}
+
 fn probe(tile_view: View) -> Probe {
+  claim tells_truth(result, tile_view)
+  claim result.chart == Chart.of(tile_view)
+
   survey = tile_view.survey(columns, rows)
   chart = Chart.from_survey(survey)
   under_letters = [
@@ -158,8 +171,17 @@ fn Game.findings(self, chart: Chart, choice: Choice) -> Probe? {
 
 // Returns all that the side whose turn it is may know.
 pub fn Game.sight(self) -> Sight {
+  claim result.side == @mover() and result.crops_left + @turns.size == crops
+  claim result.probes_left == @probes_left(@mover())
   claim result.chart == @chart()
   claim every choice: Choice { (result.probe(choice) is not none) == @has_paid_for(choice) }
+
+  // On every turn, a probe tells the truth about the tile that its letter would crop to.
+  claim every choice: Choice {
+    if result.probe(choice) is some(found) {
+      tells_truth(found, @view.crop(result.chart.tile(choice)))
+    }
+  }
 
   chart = @chart()
   Sight {
