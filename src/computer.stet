@@ -1,6 +1,7 @@
 // The computer player. It's given only a Sight, which has no coordinates to test.
 import ./chart { Choice }
 import ./odds { Chance, certain }
+import ./plane
 import ./sight { Action, Sight }
 
 // Two probes settle a choice among three on a side's last turn, so that many are kept for it.
@@ -13,6 +14,7 @@ const price_per_later_turn = 20_000
 // Probes the tile whose uncertainty matters most, if that's worth a probe, and otherwise crops to
 // the likeliest winner.
 pub fn next_action(sight: Sight) -> Action uses nothing {
+  claim never uses plane.sound
   claim if result is :probe(choice) { sight.probes_left > 0 and sight.probe(choice) is none }
 
   chances = Choice.all.map(choice => odds.winning_chance(sight, choice))

@@ -16,8 +16,18 @@ data Options {
 
 Options is cli.Cli { side as "--side", seed as "--seed N" }
 
-// Plays up to the crop, and returns it.
-fn computer_choice(edit duel: Game) -> Choice {
+// Plays up to the crop, and returns it. It can use no port, so it can't give a probe away.
+fn computer_choice(edit duel: Game) -> Choice uses nothing {
+  claim duel.view == old duel.view and duel.turns == old duel.turns
+
+  // Each probe and the crop are what the computer chose from its own sight of the duel.
+  claim before Game.buy_probe(buyer, choice) {
+    computer.next_action(buyer.sight()) == :probe(choice)
+  }
+
+  claim computer.next_action(duel.sight()) == :crop(result)
+  claim Game.buy_probe never failed
+
   loop {
     match computer.next_action(duel.sight()) {
       :probe(choice) => duel.buy_probe(choice) catch _ { panic("the computer overspent") }
@@ -48,21 +58,42 @@ fn probe_for_player(edit duel: Game, choice: Choice) -> Text {
   messages.findings(choice, found, sight.crops_left)
 }
 
+// Returns false if the player leaves.
+fn play_turn(edit duel: Game, player: Terrain, edit input: io.Reader) -> Bool {
+  // All that the computer's turn shows is the public picture, a count of probes and the crop.
+  claim if old duel.mover() != player {
+    lines = Console.print.calls
+    used = (old duel).probes_left(old duel.mover()) - duel.probes_left(old duel.mover())
+    lines.size == 2
+      and lines[0].args.t == messages.public_picture(old duel)
+      and duel.turns.last() is some(turn)
+      and lines[1].args.t == messages.crop_made(turn.side, used, turn.choice)
+  }
+
+  claim never uses Stdout except [Console.print]
+
+  Console.print(messages.public_picture(duel))
+  side = duel.mover()
+  probes_before = duel.probes_left(side)
+  choice = if side == player {
+    player_choice(edit duel, edit input) else return false
+  } else {
+    computer_choice(edit duel)
+  }
+
+  duel.crop(choice)
+  Console.print(messages.crop_made(side, probes_before - duel.probes_left(side), choice))
+  true
+}
+
 // Returns the winner, or none if the player leaves.
 fn play(edit duel: Game, player: Terrain) -> Terrain? {
+  claim never uses Stdout except [play_turn]
+  claim never uses Log
+
   var input = io.stdin()
   while not duel.is_over() {
-    Console.print(messages.public_picture(duel))
-    side = duel.mover()
-    probes_before = duel.probes_left(side)
-    choice = if side == player {
-      try player_choice(edit duel, edit input)
-    } else {
-      computer_choice(edit duel)
-    }
-
-    duel.crop(choice)
-    Console.print(messages.crop_made(side, probes_before - duel.probes_left(side), choice))
+    if not play_turn(edit duel, player, edit input) { return none }
   }
 
   duel.winner()

@@ -46,6 +46,14 @@ pub fn public_picture(duel: Game) -> Text {
     """
 }
 
+// The public picture tells how many probes are left, but nothing of where the others were spent.
+pub proof fn public_picture_hides_probes(one_duel: Game, other_duel: Game) {
+  require one_duel.view == other_duel.view and one_duel.turns == other_duel.turns
+  require every side: Terrain { one_duel.probes_left(side) == other_duel.probes_left(side) }
+
+  claim public_picture(one_duel) == public_picture(other_duel)
+}
+
 pub fn prompt(probes_left: Int) -> Text {
   if probes_left == 0 { return "Crop to a, b or c." }
   "Crop to a, b or c, or probe one first ({probes_left.with_noun("probe", "probes")} left)."
