@@ -16,6 +16,10 @@ data Options {
 
 Options is cli.Cli { side as "--side", seed as "--seed N" }
 
+// No other code makes a move, so the claims on these functions cover the whole duel.
+claim never uses Game.buy_probe except [computer_choice, player_choice]
+claim never uses Game.crop except [play_turn]
+
 // Plays up to the crop, and returns it. It can use no port, so it can't give a probe away.
 fn computer_choice(edit duel: Game) -> Choice uses nothing {
   claim duel.view == old duel.view and duel.turns == old duel.turns
@@ -38,6 +42,22 @@ fn computer_choice(edit duel: Game) -> Choice uses nothing {
 
 // Plays up to the crop, and returns it, or none if the player leaves.
 fn player_choice(edit duel: Game, edit input: io.Reader) -> Choice? {
+  claim duel.view == old duel.view and duel.turns == old duel.turns
+
+  // A probe or a crop is made only when the latest line asked for it, so a mistyped one is free.
+  claim before Game.buy_probe(_, choice) {
+    last command.parse returned typed and typed == :act(:probe(choice))
+  }
+
+  claim if succeeds and result is some(choice) {
+    last command.parse returned typed and typed == :act(:crop(choice))
+  }
+
+  // Nor does a mistyped line end the duel.
+  claim if succeeds and result is none {
+    last io.Reader.read_line returned none or last command.parse returned some(:quit)
+  }
+
   loop {
     Console.print(messages.prompt(duel.probes_left(duel.mover())))
     match command.parse(try input.read_line()) {
@@ -60,6 +80,16 @@ fn probe_for_player(edit duel: Game, choice: Choice) -> Text {
 
 // Returns false if the player leaves.
 fn play_turn(edit duel: Game, player: Terrain, edit input: io.Reader) -> Bool {
+  // A turn is one crop, chosen by the side whose turn it is.
+  claim duel.turns.size == old duel.turns.size + if succeeds and result { 1 } else { 0 }
+  claim before Game.crop(_, choice) {
+    if old duel.mover() == player {
+      last player_choice returned chosen and chosen == choice
+    } else {
+      last computer_choice returned chosen and chosen == choice
+    }
+  }
+
   // All that the computer's turn shows is the public picture, a count of probes and the crop.
   claim if old duel.mover() != player {
     lines = Console.print.calls
@@ -88,6 +118,9 @@ fn play_turn(edit duel: Game, player: Terrain, edit input: io.Reader) -> Bool {
 
 // Returns the winner, or none if the player leaves.
 fn play(edit duel: Game, player: Terrain) -> Terrain? {
+  claim if succeeds { result == duel.winner() }
+
+  // Nothing is shown between turns, or on standard error.
   claim never uses Stdout except [play_turn]
   claim never uses Log
 
