@@ -1,5 +1,6 @@
 // These tests run the real main on a simulated machine.
 import server/scenarios { CommandResult, becomes_true, run_command, start_command }
+import ./model_duel { Line }
 
 fn with_tool(scene: fn()) { scenarios.run(main, autostart: false, scene) }
 
@@ -138,5 +139,55 @@ test "a probe on the last turn points at the final point" with scenarios {
   with_tool(() => {
     expect transcript("--seed 5", ["a", "b", "c", "p b"]).contains("->#<-")
     expect not transcript("--seed 5", ["a", "b", "c", "p a"]).contains("->#<-")
+  })
+}
+
+// Checks all that the duel prints against the model, and returns it.
+fn modeled_transcript(seed: Int, side: Terrain, lines: [Line]) -> Text {
+  result =
+    run_command("--seed={seed} --side {side}", input: lines.map(line => "{line.text()}\n").join(""))
+  expect result == CommandResult { stdout: model_duel.expected_output(seed, side, lines) }
+  result.stdout
+}
+
+type Lines = List<Line> where it.size <= 16
+
+test "whatever is typed, the output is the model's" (seed: Int, side: Terrain, lines: Lines)
+    with scenarios {
+  with_tool(() => { _ = modeled_transcript(seed, side, lines) })
+}
+
+// Lines that are drawn freely seldom finish a duel, so here each turn has its crop.
+data PlayedTurn { probes: FewChoices, crop: Choice }
+type FewChoices = List<Choice> where it.size <= 2
+
+test "a finished duel's output is the model's" (seed: Int, side: Terrain, turns: [PlayedTurn; 4])
+    with scenarios {
+  lines = turns.flat_map(turn => turn.probes.map(choice => Line.probe(choice)) + [:crop(turn.crop)])
+  with_tool(() => {
+    expect modeled_transcript(seed, side, lines).contains("THE DESCENT")
+  })
+}
+
+test "the computer's probes stay off the screen until the finish, on either side" with scenarios {
+  (side, rival) = each((Terrain.land, "Sea"), (Terrain.sea, "Land"))
+  with_tool(() => {
+    output = modeled_transcript(5, side, [:crop(:a), :crop(:b), :crop(:c), :crop(:a)])
+    expect output.contains("{rival} uses") and output.contains("{rival} probed")
+  })
+}
+
+test "leaving before the last crop tells nothing of the computer's probes" with scenarios {
+  with_tool(() => {
+    output = modeled_transcript(5, :land, [:crop(:a), :crop(:b), :crop(:c), :look, :quit])
+    expect output.contains("Sea uses") and not output.contains("probed")
+  })
+}
+
+test "a repeated probe is free, even with none left, and only on its own turn" with scenarios {
+  first_turn: List<Line> = [:probe(:c), :probe(:c), :probe(:a), :probe(:b), :probe(:a), :look]
+  with_tool(() => {
+    output = modeled_transcript(2, each(Terrain.all), first_turn + [:crop(:a), :probe(:a)])
+    expect (output.count("Your probe inside"), output.count("You have no probes left.")) == (5, 1)
   })
 }

@@ -1,0 +1,166 @@
+// A plain model of all that a duel prints, for any lines that the player types. It keeps its own
+// count of turns and probes, and asks the real computer for its moves.
+import ./chart { Chart, Choice }
+import ./computer
+import ./messages
+import ./model { Square }
+import ./plane { Terrain }
+import ./sight { Probe, Sight }
+
+pub type Line = crop(Choice) | probe(Choice) | look | help | typo | quit
+
+pub fn Line.text(self) -> Text {
+  match self {
+    :crop(choice) => "{choice}"
+    :probe(choice) => "probe {choice}"
+    :look => "look"
+    :help => "help"
+    :typo => "probe d"
+    :quit => "quit"
+  }
+}
+
+type Duel {
+  square: Square,
+  turn: Int = 0,
+  probes_left: [Int; 2] = [3, 3],  // Sea's, and then Land's
+  probed: List<Choice> = [],       // on this turn
+  printed: Text = "",
+  descent: Text = "",
+}
+
+const zooms: List<Text> = ["x1", "x3", "x9", "x27", "x81", "x243", "x729", "x2,187"]
+const counted_probes: List<Text> = ["0 probes", "1 probe", "2 probes", "3 probes"]
+
+fn Duel.side(self) -> Terrain { [Terrain.sea, :land][@turn % 2] }
+fn Duel.side_name(self) -> Str { ["Sea", "Land"][@turn % 2] }
+fn Duel.own_probes(self) -> Int { @probes_left[@turn % 2] }
+fn Duel.say(edit self, line: Str) { @printed.add("{line}\n") }
+fn letter(choice: Choice) -> Text { choice.name.upper_ascii() }
+
+fn Duel.show_picture(edit self) {
+  [sea, land] = @probes_left
+  place = "Crop {@turn + 1} of 8, at {zooms[@turn]}."
+  @say("\n{place} {@side_name()} to choose. Probes: Sea {sea}, Land {land}.")
+  @say(@square.lettered())
+}
+
+// Returns false if there's no probe left to pay with.
+fn Duel.pay_for(edit self, choice: Choice) -> Bool {
+  if @probed.has(choice) { return true }
+  if @own_probes() == 0 { return false }
+  @probes_left[@turn % 2] -= 1
+  @probed.push(choice)
+  true
+}
+
+fn Duel.show_probe(edit self, choice: Choice) {
+  inside = @square.after(choice)
+  @say("\nYour probe inside {letter(choice)}:")
+  if @turn == 7 {
+    @say(inside.pointed(33, 15))
+    @say("If you crop here, the final point is {inside.center()}.")
+  } else {
+    under = Choice.all.map(next => "{letter(next)} {inside.after(next).center()}").join(", ")
+    @say(inside.lettered())
+    @say("Its center is {inside.center()}. Under the letters that would come next: {under}.")
+  }
+}
+
+// Returns none if the player leaves.
+fn Duel.player_choice(edit self, edit lines: List<Line>) -> Choice? {
+  loop {
+    @say(
+      if @own_probes() == 0 {
+        "Crop to a, b or c."
+      } else {
+        "Crop to a, b or c, or probe one first ({counted_probes[@own_probes()]} left)."
+      }
+    )
+
+    if lines.is_empty() { return none }
+    match lines.remove(0) {
+      :crop(choice) => return choice
+      :probe(choice) => {
+        if @pay_for(choice) { @show_probe(choice) } else { @say("You have no probes left.") }
+      }
+      :look => @show_picture()
+      :help => @say(messages.help)
+      :typo => @say(messages.not_understood)
+      :quit => return none
+    }
+  }
+}
+
+fn chart_of(square: Square) -> Chart { Chart.from_survey(square.grid(33, 15).join([])) }
+
+fn Duel.findings(self, choice: Choice) -> Probe? {
+  if not @probed.has(choice) { return none }
+  inside = @square.after(choice)
+  Probe {
+    survey: inside.grid(33, 15).join([]),
+    chart: chart_of(inside),
+    under_letters: [
+      inside.after(:a).center(),
+      inside.after(:b).center(),
+      inside.after(:c).center(),
+    ],
+    center: inside.center(),
+  }
+}
+
+// The computer is told the picture and its own probes, and nothing is printed.
+fn Duel.computer_choice(edit self) -> Choice {
+  loop {
+    sight = Sight {
+      side: @side(),
+      crops_left: 8 - @turn,
+      probes_left: @own_probes(),
+      chart: chart_of(@square),
+      probes: [@findings(:a), @findings(:b), @findings(:c)],
+    }
+
+    match computer.next_action(sight) {
+      :probe(choice) => expect @pay_for(choice)
+      :crop(choice) => return choice
+    }
+  }
+}
+
+fn Duel.crop(edit self, choice: Choice) {
+  var spending = "", probing = ""
+  if not @probed.is_empty() {
+    spending = " uses {counted_probes[@probed.size]}, and"
+    probing = " probed {@probed.map(letter).join(" and ")}, then"
+  }
+
+  @say("{@side_name()}{spending} crops to {letter(choice)}.")
+  @descent.add("\n{zooms[@turn]}: {@side_name()}{probing} cropped to {letter(choice)}.\n")
+  @descent.add("{@square.outlined(choice)}\n")
+  @square = @square.after(choice)
+  @turn += 1
+  @probed.clear()
+}
+
+pub fn expected_output(seed: Int, player: Terrain, take lines: List<Line>) -> Text {
+  var duel = Duel { square: model.opening(seed) }
+  player_name = if player is :land { "Land" } else { "Sea" }
+  duel.say("LAND OR SEA ZOOM (seed {seed})\n\n{messages.help}\n")
+  duel.say("You are {player_name}. There are 8 crops, and each side has 3 probes in all.")
+  while duel.turn < 8 {
+    duel.show_picture()
+    choice = if duel.side() == player {
+      duel.player_choice(edit lines) else return "{duel.printed}The duel is left unfinished.\n"
+    } else {
+      duel.computer_choice()
+    }
+
+    duel.crop(choice)
+  }
+
+  duel.say("\nTHE DESCENT\n{duel.descent}\nx6,561: the arrows mark the final point.")
+  duel.say(duel.square.pointed(75, 33))
+  winner = duel.square.center()
+  outcome = if winner == player { "You win!" } else { "The computer wins." }
+  "{duel.printed}The final point is {winner}. {outcome}\n"
+}
