@@ -28,3 +28,22 @@ test "anything else is refused" {
   expect parse(each("", "d", "a b", "probe", "probe d", "probe a b", "crop", "prob a")) is none
   expect parse([0xff]) is none
 }
+
+test "of all the lines of up to three words, only twelve are moves" {
+  words = ["", "a", "b", "c", "d", "ab", "crop", "probe", "p", "pa", "look", "help", "quit"]
+  var moves = Map<Text, Action>()
+  for first in words {
+    for second in words {
+      for third in words {
+        line = "{first} {second} {third}"
+        if parse(line) is some(:act(action)) { moves[line.words().list().join(" ")] = action }
+      }
+    }
+  }
+
+  expect moves.size == 12
+  for choice in Choice.all {
+    for start in ["", "crop "] { expect moves.get("{start}{choice}") == :crop(choice) }
+    for start in ["p ", "probe "] { expect moves.get("{start}{choice}") == :probe(choice) }
+  }
+}

@@ -191,3 +191,15 @@ test "a repeated probe is free, even with none left, and only on its own turn" w
     expect (output.count("Your probe inside"), output.count("You have no probes left.")) == (5, 1)
   })
 }
+
+test "without --seed, the opening is random, and the seed that's printed repeats it"
+    with scenarios {
+  with_tool(() => {
+    outputs = [transcript("", ["a"]), transcript("", ["a"])]
+    expect outputs[0] != outputs[1]
+    for output in outputs {
+      seed = output.lines()[0].trim_prefix("LAND OR SEA ZOOM (seed ").trim_suffix(")")
+      expect transcript("--seed {seed}", ["a"]) == output
+    }
+  })
+}

@@ -17,3 +17,10 @@ done
 { head -c 20000000 /dev/zero | tr '\0' x; printf '\n\377\376\na\r\nb\nc\na'; } | "$PROGRAM" > out
 test "$(grep -c "^That isn't a command" out)" = 2
 tail -n 1 out | grep -q '^The final point is'
+
+# Input that can't be read, here a folder, is reported and exits with 1.
+status=0
+"$PROGRAM" < . > out 2> err || status=$?
+test $status = 1
+grep -q '^land-or-sea: ' err
+test "$(grep -c 'unfinished\|^The final point' out)" = 0
