@@ -42,6 +42,17 @@ pub spec fn Chart.shows(self, view: View) -> Bool {
   }
 }
 
+// The point under a tile's letter is the center of that crop, and so the final point on the last
+// turn.
+pub proof fn letter_covers_center(view: View, tile: Tile) {
+  claim view.crop(tile).center == view.point_at(
+    tile % 3 * tile_columns + middle_column,
+    columns,
+    tile / 3 * tile_rows + middle_row,
+    rows,
+  )
+}
+
 pub fn Chart.of(view: View) -> Chart {
   claim result.shows(view)
 
