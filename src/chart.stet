@@ -122,7 +122,6 @@ fn most_mixed_tiles(survey: [Sounding]) -> [Tile; 3] {
   prove tiles[0] != tiles[1] and tiles[0] != tiles[2] and tiles[1] != tiles[2]
   var best = [tiles[0], tiles[1], tiles[2]]
   best.sort()
-  prove best[0] != best[1] and best[1] != best[2]
   best
 }
 

@@ -203,6 +203,8 @@ pub proof fn probes_are_private(one_game: Game, other_game: Game) {
 
   spec side = one_game.mover()
   spec own = one_game.purchases.filter(paid => paid.side == side)
+
+  // Both games count the player's probes from the same list.
   prove one_game.purchases.count(paid => paid.side == side) == own.size
   prove other_game.purchases.count(paid => paid.side == side) == own.size
   prove every choice: Choice {
