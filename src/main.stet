@@ -30,9 +30,14 @@ fn computer_choice(edit duel: Game) -> Choice uses nothing {
   }
 
   claim computer.next_action(duel.sight()) == :crop(result)
+
+  // It always comes to a crop, and never by way of a probe that it can't pay for.
+  claim terminates
   claim Game.buy_probe never failed
 
   loop {
+    decreases duel.probes_left(duel.mover())
+
     match computer.next_action(duel.sight()) {
       :probe(choice) => duel.buy_probe(choice) catch _ { panic("the computer overspent") }
       :crop(choice) => return choice
