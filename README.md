@@ -30,20 +30,53 @@ change its choice. It keeps two probes for its last turn, and spends the third o
 Against itself, it wins a little over half its duels as Land.
 
 ## What's proved
-- Every crop lies wholly inside every earlier picture, and so does the final point.
-- The sides take turns, and after eight crops the winner is what the land test says of the final
-  point. That test never overflows.
-- A probe's findings match the next picture, and on the last two turns they match the verdict.
-- Nobody gets more than three probes. A new one costs its buyer one, and a repeat costs nothing.
-- What the game hands a player on their turn is the public picture and just the probes that they paid
-  for on that turn. The other side's probes make no difference to it.
-- The computer never asks for a probe when it has none left, or for one that it already has.
+The coast
+- The land test is the squaring formula in whole numbers, and never overflows.
+- Each cell of a picture is the land test of that cell's middle. In the coarse picture, the letters
+  are on three different tiles, and each covers just three cells, around its tile's center.
 
-The types see to it that the computer chooses from what it's handed, which holds no coordinates.
+The duel
+- A crop is the ninth that its letter is on. It lies wholly inside every earlier picture, and so
+  does the final point.
+- The sides take turns, and after eight crops the winner is what the land test says of the final
+  point.
+- Each turn is recorded with the view, side, letter and tile that were played, and each recorded
+  tile is the view that came next.
+
+Probes
+- On every turn, a probe's picture, its center and what's under its letters are the land test of
+  those points. They match the next picture, and on the last two turns they match the verdict.
+- Nobody gets more than three probes, or pays twice for one. A new one costs its buyer one, and a
+  repeat or a refusal costs nothing.
+- What the game hands a player on their turn is the public picture, their own count of probes, and
+  just the probes that they paid for on that turn. The other side's probes make no difference to it.
+- The computer's turn prints just two things: the public picture, and a line that's made from its
+  side, its count of probes and its crop. The public picture doesn't depend on which tiles were
+  probed, and nothing asks for the list of those until the duel is over.
+
+Moves
+- Each of the computer's probes and crops is chosen from what it's handed, with no use of the land
+  test, chance or input. It never asks for a probe that it can't pay for or already has, and it
+  can't think forever.
+- You probe or crop only when your latest line is read as that very move. Any other line costs
+  nothing, and only quitting, or the input's ending or failing, takes you out of the duel.
+
+The proofs stop at the text. They cover the cells and findings that are handed over to be drawn, and
+what's done with a line once it has been read as a command. They also say nothing of a run that
+panics: only the land test and the cropping and sampling of views are proved not to.
+
+## What's checked as it runs
+No crop or probe is made after the eighth crop, and the indexes and arithmetic of charting, drawing
+and the computer's odds stay in range. A slip there would stop the program with a panic.
 
 ## What's only tested
+- All that's printed, including the headings, a probe's picture and the descent. Whole duels, with
+  generated seeds and input, are compared character for character with a plain model
+  (src/model.tests and src/model_duel.tests). The model takes the opening, the help and error texts,
+  and the computer's judgment from the program, so it doesn't check those.
+- Which lines are read as which commands, the options, the seed and the exit codes.
+- The numbers themselves: 500 rounds, eight crops and three probes. The proofs use the program's own
+  constants.
 - The land test agrees with the textbook formula in floating point, on a grid across the island.
-- Which tiles are open, and that no public picture gives away the final point.
+- Which three tiles are open, and that no public picture gives away the final point.
 - The computer's judgment: it never misses a sure win on its last turn, and usually beats guessing.
-- Everything that's read and printed, including that the computer's probes stay off the screen until
-  the finish, and that a mistyped line costs nothing.
