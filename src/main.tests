@@ -142,6 +142,14 @@ test "a probe on the last turn points at the final point" with scenarios {
   })
 }
 
+test "a probe that finds land fits in 80 columns" with scenarios {
+  with_tool(() => {
+    output = transcript("--seed 5", ["p a"])
+    expect output.contains("Its center is land.") and output.contains("A sea, B sea, C land.")
+    expect output.lines().filter(line => line.size > 80) == []
+  })
+}
+
 // Checks all that the duel prints against the model, and returns it.
 fn modeled_transcript(seed: Int, side: Terrain, lines: [Line]) -> Text {
   result =
