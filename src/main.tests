@@ -4,10 +4,14 @@ import ./model_duel { Line }
 
 fn with_tool(scene: fn()) { scenarios.run(main, autostart: false, scene) }
 
+// Every duel that these tests play has to fit a standard terminal.
+fn check_width(output: Str) { expect output.lines().filter(line => line.size > 80) == [] }
+
 // Returns what a duel prints when the player types these lines.
 fn transcript(arguments: Str, lines: [Str]) -> Text {
   result = run_command(arguments, input: lines.map(line => "{line}\n").join(""))
   expect (result.exit_code, result.stderr) == (0, "")
+  check_width(result.stdout)
   result.stdout
 }
 
@@ -155,6 +159,7 @@ fn modeled_transcript(seed: Int, side: Terrain, lines: [Line]) -> Text {
   result =
     run_command("--seed={seed} --side {side}", input: lines.map(line => "{line.text()}\n").join(""))
   expect result == CommandResult { stdout: model_duel.expected_output(seed, side, lines) }
+  check_width(result.stdout)
   result.stdout
 }
 
