@@ -29,5 +29,6 @@
 - How many probes each side has left is public. Which tiles were probed is told at the finish.
 - Without `--seed`, the opening is random, and its seed is printed. The computer uses no chance.
 - Shading compares a sea cell with the others in its picture, so it differs between pictures.
+- Every line of a duel fits in 80 columns.
 - Quitting, or the end of the input, leaves the duel unfinished and exits with 0. Input that can't be
   read exits with 1, and a wrong option with 2.

@@ -67,7 +67,7 @@ pub fn findings(choice: Choice, found: Probe, crops_left: Int) -> Text {
   }
 
   under = Choice.all.map(next => "{next.letter} {found.under(next)}").join(", ")
-  summary = "Its center is {found.center}. Under the letters that would come next: {under}."
+  summary = "Its center is {found.center}.\nUnder the letters that would come next: {under}."
   "{heading}\n{draw.coarse(found.chart)}\n{summary}"
 }
 

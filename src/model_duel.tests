@@ -63,7 +63,8 @@ fn Duel.show_probe(edit self, choice: Choice) {
   } else {
     under = Choice.all.map(next => "{letter(next)} {inside.after(next).center()}").join(", ")
     @say(inside.lettered())
-    @say("Its center is {inside.center()}. Under the letters that would come next: {under}.")
+    @say("Its center is {inside.center()}.")
+    @say("Under the letters that would come next: {under}.")
   }
 }
 
