@@ -1,6 +1,7 @@
 // Land or Sea Zoom: a cropping duel on a fractal coastline.
 import cli
 import io
+import system
 import ./chart { Choice }
 import ./command
 import ./computer
@@ -58,7 +59,17 @@ fn player_choice(edit duel: Game, edit input: io.Reader) -> Choice? {
     last command.parse returned typed and typed == :act(:crop(choice))
   }
 
+  // Every line is read whole, however long, and none is passed over.
+  claim before io.Reader.read_line(_, max_bytes) {
+    max_bytes == system.no_limit and io.Reader.read_line.calls.size == command.parse.calls.size
+  }
+
+  claim before command.parse(line) {
+    last io.Reader.read_line returned some(typed) and typed == line
+  }
+
   // Nor does a mistyped line end the duel.
+  claim if fails { io.Reader.read_line failed _ }
   claim if succeeds and result is none {
     last io.Reader.read_line returned none or last command.parse returned some(:quit)
   }
@@ -95,6 +106,10 @@ fn play_turn(edit duel: Game, player: Terrain, edit input: io.Reader) -> Bool {
     }
   }
 
+  // It's cut short only if the player leaves, or their input fails.
+  claim if succeeds and not result { last player_choice returned none }
+  claim if fails { player_choice failed _ }
+
   // All that the computer's turn shows is the public picture, a count of probes and the crop.
   claim if old duel.mover() != player {
     lines = Console.print.calls
@@ -124,6 +139,10 @@ fn play_turn(edit duel: Game, player: Terrain, edit input: io.Reader) -> Bool {
 // Returns the winner, or none if the player leaves.
 fn play(edit duel: Game, player: Terrain) -> Terrain? {
   claim if succeeds { result == duel.winner() }
+
+  // The duel is left unfinished only if a turn was cut short.
+  claim if succeeds and result is none { last play_turn returned false }
+  claim if fails { play_turn failed _ }
 
   // Nothing is shown between turns, or on standard error.
   claim never uses Stdout except [play_turn]
