@@ -59,6 +59,9 @@ fn player_choice(edit duel: Game, edit input: io.Reader) -> Choice? {
     last command.parse returned typed and typed == :act(:crop(choice))
   }
 
+  // A line that asks for a crop always ends the turn.
+  claim before io.Reader.read_line(_, _) { not last command.parse returned some(:act(:crop(_))) }
+
   // Every line is read whole, however long, and none is passed over.
   claim before io.Reader.read_line(_, max_bytes) {
     max_bytes == system.no_limit and io.Reader.read_line.calls.size == command.parse.calls.size
@@ -88,6 +91,15 @@ fn player_choice(edit duel: Game, edit input: io.Reader) -> Choice? {
 }
 
 fn probe_for_player(edit duel: Game, choice: Choice) -> Text {
+  // The findings that are shown are that tile's, and this very duel has them on its books.
+  claim result == match duel.sight().probe(choice) {
+    some(found) => messages.findings(choice, found, game.crops - duel.turns.size)
+    none => messages.no_probes_left
+  }
+
+  // A player who has a probe left is never refused.
+  claim if (old duel).probes_left(old duel.mover()) > 0 { duel.sight().probe(choice) is not none }
+
   duel.buy_probe(choice) catch _ { return messages.no_probes_left }
   sight = duel.sight()
   found = sight.probe(choice) else panic("the probe was just paid for")
