@@ -1,6 +1,8 @@
 import random
+import ./chart { Chart }
+import ./draw
 import ./game { Game }
-import ./plane { Terrain }
+import ./plane { Sounding, Terrain }
 import ./sketches { probe_finding, sight_of }
 
 test "it spends a spare probe on a close call, and not on a clear one" {
@@ -86,4 +88,27 @@ test "it usually beats a player who guesses, from either side" {
 test "neither side has the duel to itself" {
   set_time_limit(120s)
   expect 30 <= wins_in_100(:land, :computer) <= 70
+}
+
+// Returns the same picture with other counts behind its shading: each is replaced by its rank.
+fn with_other_depths(survey: [Sounding]) -> Chart {
+  var depths = survey.filter_map(cell => if cell is :sea(count) { some(count) } else { none })
+  depths.sort()
+  depths.dedup()
+  Chart.from_survey(survey.map(cell => match cell {
+    :land => Sounding.land
+    :sea(count) => :sea(depths.partition_point(other => other < count))
+  }))
+}
+
+// A chart holds how long each sea cell took to escape, which a person never sees.
+test "it makes no use of the counts behind the public picture" (seed: Int, choices: [Choice; 8]) {
+  var duel = Game.new(seed)
+  for choice in choices {
+    sight = duel.sight()
+    lookalike = Sight { ..sight, chart: with_other_depths(duel.view.survey(33, 15)) }
+    expect draw.coarse(lookalike.chart) == draw.coarse(sight.chart)
+    expect next_action(lookalike) == next_action(sight)
+    duel.crop(choice)
+  }
 }
