@@ -6,6 +6,8 @@
 - It doesn't say which crops are allowed. With a free choice, the first player crops into open water
   or solid ground and the duel is over. So only the three ninths of the picture with the most even
   mix of land and sea may be chosen.
+- It doesn't say whether the sides should be evenly matched. Here Land always crops last, and wins
+  about 64% of the duels that the computer plays against itself.
 
 ## Rules that must always hold
 1. Every crop lies wholly inside the previous one.

@@ -27,7 +27,7 @@ Type `a`, `b` or `c` to crop, or `probe a` to look first. There are also `look`,
 
 The computer estimates each tile's chance of winning, and probes where the answer is likeliest to
 change its choice. It keeps two probes for its last turn, and spends the third only on a close call.
-Against itself, it wins a little over half its duels as Land.
+Against itself, it wins nearly two duels in three as Land, so Sea is the harder side to play.
 
 ## What's proved
 The coast
@@ -50,6 +50,8 @@ Probes
   repeat or a refusal costs nothing.
 - What the game hands a player on their turn is the public picture, their own count of probes, and
   just the probes that they paid for on that turn. The other side's probes make no difference to it.
+- The findings that are drawn for you are those of the tile that you paid for, and you're never
+  refused while you have a probe left.
 - The computer's turn prints just two things: the public picture, and a line that's made from its
   side, its count of probes and its crop. The public picture doesn't depend on which tiles were
   probed, and nothing asks for the list of those until the duel is over.
@@ -58,12 +60,14 @@ Moves
 - Each of the computer's probes and crops is chosen from what it's handed, with no use of the land
   test, chance or input. It never asks for a probe that it can't pay for or already has, and it
   can't think forever.
-- You probe or crop only when your latest line is read as that very move. Any other line costs
-  nothing, and only quitting, or the input's ending or failing, takes you out of the duel.
+- Each line that you type is read whole. You probe or crop only when your latest line is read as
+  that very move, and a crop that you ask for ends your turn. Any other line costs nothing, and only
+  quitting, or the input's ending or failing, takes you out of the duel.
 
-The proofs stop at the text. They cover the cells and findings that are handed over to be drawn, and
-what's done with a line once it has been read as a command. They also say nothing of a run that
-panics: only the land test and the cropping and sampling of views are proved not to.
+The proofs stop short of the screen. They cover the cells, the findings and the winner that the game
+works out, but not how those are drawn or announced, or what a line's words mean. They also say
+nothing of a run that panics: only the land test and the cropping and sampling of views are proved
+not to.
 
 ## What's checked as it runs
 No crop or probe is made after the eighth crop, and the indexes and arithmetic of charting, drawing
@@ -74,9 +78,13 @@ and the computer's odds stay in range. A slip there would stop the program with 
   generated seeds and input, are compared character for character with a plain model
   (src/model.tests and src/model_duel.tests). The model takes the opening, the help and error texts,
   and the computer's judgment from the program, so it doesn't check those.
+- That each probe you ask for is charged to the duel in play, and then shown.
+- That every line of a duel fits in 80 columns.
 - Which lines are read as which commands, the options, the seed and the exit codes.
 - The numbers themselves: 500 rounds, eight crops and three probes. The proofs use the program's own
   constants.
 - The land test agrees with the textbook formula in floating point, on a grid across the island.
 - Which three tiles are open, and that no public picture gives away the final point.
+- That the computer ignores how long each sea cell of the public picture took to escape. It's handed
+  those counts, where you see only three shades.
 - The computer's judgment: it never misses a sure win on its last turn, and usually beats guessing.

@@ -10,7 +10,7 @@ pub const crops = 8
 
 pub const probes_each = 3
 
-// This takes in the whole island, and divides exactly by three at every crop.
+// This takes in nearly all of the island, and divides exactly by three at every crop.
 const opening_radius = 57_000 * 3.pow(crops)
 
 // A finished turn, and the view that it began with.
