@@ -1,24 +1,25 @@
 # Notes
 
 ## Open questions about the spec
-- It speaks of two players and of the computer. Here one player is a person and the other is the
-  computer, since two people at one scrolling terminal couldn't keep their probes private.
-- It doesn't say which crops are allowed. With a free choice, the first player crops into open water
-  or solid ground and the duel is over. So only the three ninths of the picture with the most even
-  mix of land and sea may be chosen.
-- It doesn't say whether the sides should be evenly matched. Here Land always crops last, and wins
-  about 64% of the duels that the computer plays against itself.
+None.
 
 ## Rules that must always hold
 1. Every crop lies wholly inside the previous one.
 2. A probe never lies: the same whole-number test decides a point for probes and for the verdict.
 3. The computer chooses from the public picture and the probes it has paid for.
-4. Nobody gets more probes than their allowance, or pays twice for the same one.
+4. Nobody gets more probes than their allowance in a duel, or pays twice in it for the same one.
 5. What I probe stays private until the duel is over.
 6. We take turns, and the side that the final point lies on wins.
 7. A mistyped line costs me neither a turn nor a probe.
+8. The look-back never lies: each count is exactly how many of those ways win if I retry there and
+   play them, whatever I probe.
+9. A retry or a swap is a duel like any other. Nobody has more than three probes in it, counting
+   those that stand, and the computer learns nothing from a look-back or an earlier try.
+10. Nothing is looked back on or taken back until the duel is over.
 
 ## Other rules
+- One person plays the computer. Land always crops last, and keeps the edge that this gives it.
+- Only the three ninths of the picture with the most even mix of land and sea may be chosen.
 - A point is land if z = z² + point stays within 2 of the origin for 500 rounds, in whole steps of
   2^-28. Every picture uses that test too.
 - A letter covers the three cells in the middle of its tile. No tile's middle cells count toward its
@@ -31,6 +32,20 @@
 - How many probes each side has left is public. Which tiles were probed is told at the finish.
 - Without `--seed`, the opening is random, and its seed is printed. The computer uses no chance.
 - Shading compares a sea cell with the others in its picture, so it differs between pictures.
-- Every line of a duel fits in 80 columns.
-- Quitting, or the end of the input, leaves the duel unfinished and exits with 0. Input that can't be
-  read exits with 1, and a wrong option with 2.
+- Every verdict is followed, within a second, by a look-back at all four of my crops. It counts each
+  letter's winning ways. A way is one letter on each of my later turns, with the computer answering
+  as it really would, with the probes it would have left.
+- The look-back ends with the number of the try if I won. Otherwise it names my latest crop with a
+  count above 0, or says that there was no way to win.
+- `retry N` goes back to the start of my crop N in the duel just finished. Earlier crops and their
+  probes stand. That turn's and later ones are forgotten: both sides get those probes back, they
+  cost again if repeated, and the next descent doesn't mention them.
+- `swap` starts the same opening from crop 1, with me on the other side, and three probes each.
+- The first duel is try 1, and each retry or swap adds one, without limit.
+- During a duel, `retry` and `swap` are mistyped lines. After one, so are crops and probes, and
+  `look` shows the look-back again.
+- Case and the spaces around a command's words are ignored. N is a word of its own, and one digit,
+  so `retry4` and `retry 04` are mistyped lines.
+- Every line that's printed fits in 80 columns.
+- Quitting, or the end of the input, exits with 0. It leaves a duel unfinished and says so, and after
+  a look-back prints nothing more. Input that can't be read exits with 1, and a wrong option with 2.
