@@ -122,6 +122,22 @@ pub fn Game.probed_on(self, turn: Int) -> List<Choice> {
   @purchases.filter(paid => paid.turn == turn).map(paid => paid.choice)
 }
 
+// Returns the duel as it stood at the start of a turn, but only once it's over.
+pub fn Game.back_at(self, turn: Int) -> Game {
+  require @is_over() and 0 <= turn < crops
+  proved require @is_over()
+
+  // Earlier crops and their probes stand, and nothing is kept of the rest.
+  claim result.view == @turns[turn].view and result.turns == @turns[..turn]
+  claim result.purchases == @purchases.filter(paid => paid.turn < turn)
+
+  Game {
+    view: @turns[turn].view,
+    turns: copy @turns[..turn],
+    purchases: @purchases.filter(paid => paid.turn < turn),
+  }
+}
+
 // Pays for a probe, whose findings are then in `sight` for the rest of the turn.
 pub fn Game.buy_probe(edit self, choice: Choice) {
   require not @is_over()

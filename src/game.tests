@@ -66,3 +66,35 @@ test "no public picture gives away the final point" (seed: Int, choices: [Choice
     }
   }
 }
+
+test "going back gives the very duel that the turn began with" (
+  seed: Int,
+  turns: [(Choice?, Choice); 8],
+) {
+  var game = Game.new(seed), starts = List<Game>()
+  for (probed, choice) in turns {
+    starts.push(game)
+    if probed is some(tile) {
+      game.buy_probe(tile) catch _ {}
+    }
+
+    game.crop(choice)
+  }
+
+  for turn, start in starts { expect game.back_at(turn) == start }
+}
+
+test "going back returns both sides' probes from that turn on, and they cost again" {
+  var game = Game.new(1)
+  for turn in 0..8 {
+    if turn < 6 { game.buy_probe(:b) }
+    game.crop(:a)
+  }
+
+  var again = game.back_at(3)
+  expect (again.probes_left(:sea), again.probes_left(:land)) == (1, 2)
+  expect again.sight().probes.all(found => found is none)
+  again.buy_probe(:b)
+  expect again.probes_left(:land) == 1
+  expect game.back_at(0) == Game.new(1)
+}
