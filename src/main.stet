@@ -4,7 +4,7 @@ import io
 import system
 import ./chart { Choice }
 import ./command
-import ./computer
+import ./computer_turn { computer_choice }
 import ./game { Game }
 import ./messages
 import ./plane { Terrain }
@@ -20,31 +20,6 @@ Options is cli.Cli { side as "--side", seed as "--seed N" }
 // No other code makes a move, so the claims on these functions cover the whole duel.
 claim never uses Game.buy_probe except [computer_choice, player_choice]
 claim never uses Game.crop except [play_turn]
-
-// Plays up to the crop, and returns it. It can use no port, so it can't give a probe away.
-fn computer_choice(edit duel: Game) -> Choice uses nothing {
-  claim duel.view == old duel.view and duel.turns == old duel.turns
-
-  // Each probe and the crop are what the computer chose from its own sight of the duel.
-  claim before Game.buy_probe(buyer, choice) {
-    computer.next_action(buyer.sight()) == :probe(choice)
-  }
-
-  claim computer.next_action(duel.sight()) == :crop(result)
-
-  // It always comes to a crop, and never by way of a probe that it can't pay for.
-  claim terminates
-  claim Game.buy_probe never failed
-
-  loop {
-    decreases duel.probes_left(duel.mover())
-
-    match computer.next_action(duel.sight()) {
-      :probe(choice) => duel.buy_probe(choice) catch _ { panic("the computer overspent") }
-      :crop(choice) => return choice
-    }
-  }
-}
 
 // Plays up to the crop, and returns it, or none if the player leaves.
 fn player_choice(edit duel: Game, edit input: io.Reader) -> Choice? {
