@@ -64,6 +64,11 @@ pub fn Game.mover(self) -> Terrain {
   if @turns.size % 2 == 0 { :sea } else { :land }
 }
 
+// Returns the turns on which a side crops, counting from 0.
+pub fn turns_of(side: Terrain) -> List<Int> {
+  List.filled_by(crops / 2, round => 2 * round + if side is :sea { 0 } else { 1 })
+}
+
 pub fn Game.chart(self) -> Chart {
   claim result.shows(@view)
 
