@@ -6,6 +6,7 @@ import ./chart { Choice }
 import ./command
 import ./computer_turn { computer_choice }
 import ./game { Game }
+import ./look_back
 import ./messages
 import ./plane { Terrain }
 
@@ -17,9 +18,10 @@ data Options {
 
 Options is cli.Cli { side as "--side", seed as "--seed N" }
 
-// No other code makes a move, so the claims on these functions cover the whole duel.
+// No other code makes a move, so the claims on these functions cover the whole duel. A look-back
+// makes its moves on copies.
 claim never uses Game.buy_probe except [computer_choice, player_choice]
-claim never uses Game.crop except [play_turn]
+claim never uses Game.crop except [play_turn, look_back.rows]
 
 // Plays up to the crop, and returns it, or none if the player leaves.
 fn player_choice(edit duel: Game, edit input: io.Reader) -> Choice? {
@@ -153,6 +155,9 @@ fn main() -> u8 {
   if winner is some(side) {
     Console.print(messages.descent(duel))
     Console.print(messages.verdict(side, options.side))
+    Console.print(
+      messages.looking_back(look_back.rows(duel, options.side), side == options.side, 1)
+    )
   } else {
     Console.print(messages.unfinished)
   }

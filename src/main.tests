@@ -50,7 +50,7 @@ test "a whole duel, which the player's probes win" with scenarios {
 test "the same duel is lost by another last crop" with scenarios {
   with_tool(() => {
     output = transcript("--seed 5", ["a", "b", "c", "a"])
-    expect output.ends_with("The final point is sea. The computer wins.\n")
+    expect output.contains("+\nThe final point is sea. The computer wins.\n\nLOOKING BACK")
 
     // The computer used three probes, but only the eight public pictures were drawn.
     expect output.count("[A]") == 8
@@ -73,7 +73,7 @@ test "a stray line costs neither a turn nor a probe" (stray: Harmless, side: Ter
       transcript("--seed 2 --side {side}", ["a", stray.line, "p b", stray.line, "c", "b", "a"])
     expect crops_made(plain).size == 8
     expect crops_made(noisy) == crops_made(plain)
-    expect noisy.lines().last() == plain.lines().last()
+    expect noisy.cut_text("THE DESCENT").1 == plain.cut_text("THE DESCENT").1
   })
 }
 
@@ -214,5 +214,35 @@ test "without --seed, the opening is random, and the seed that's printed repeats
       seed = output.lines()[0].trim_prefix("LAND OR SEA ZOOM (seed ").trim_suffix(")")
       expect transcript("--seed {seed}", ["a"]) == output
     }
+  })
+}
+
+fn after_verdict(output: Str) -> Text {
+  (_, some(rest)) = output.cut_text("\nThe final point is ") else panic("there's no verdict")
+  rest.lines()[1..].join("\n")
+}
+
+test "a verdict is followed by a look-back at the player's four crops" with scenarios {
+  with_tool(() => {
+    expect after_verdict(transcript("--seed 10", ["a", "b", "c", "a"])) == """
+
+      LOOKING BACK: the ways to beat the computer after each letter
+      Crop 2: A 6, B 8, C 3, out of 27 each. You chose A.
+      Crop 4: A 1, B 0, C 5, out of 9 each. You chose B.
+      Crop 6: A 0, B 0, C 0, out of 3 each. You chose C.
+      Crop 8: A 0, B 0, C 0, out of 1 each. You chose A.
+      Your last chance was crop 4.
+      """
+  })
+}
+
+test "a look-back ends with the win, the last chance, or that there was none" with scenarios {
+  (arguments, moves, ending) = each(
+    ("--seed 29 --side sea", "b a a a", "You won on try 1."),
+    ("--seed 5", "a b c a", "Your last chance was crop 8."),
+    ("--seed 5824 --side sea", "a b c a", "There was no way to win from this opening."),
+  )
+  with_tool(() => {
+    expect after_verdict(transcript(arguments, moves.words().list())).lines()[6] == ending
   })
 }

@@ -2,6 +2,7 @@
 import ./chart { Choice }
 import ./draw
 import ./game { Game, crops, probes_each }
+import ./look_back { Row }
 import ./plane { Terrain }
 import ./sight { Probe }
 import ./view { View }
@@ -106,4 +107,21 @@ pub fn descent(duel: Game) -> Text {
 pub fn verdict(winner: Terrain, player: Terrain) -> Text {
   outcome = if winner == player { "You win!" } else { "The computer wins." }
   "The final point is {winner}. {outcome}"
+}
+
+pub fn looking_back(rows: [Row], has_won: Bool, try_number: Int) -> Text {
+  var text = "\nLOOKING BACK: the ways to beat the computer after each letter\n"
+  for row in rows {
+    wins = Choice.all.map(choice => "{choice.letter} {row.wins[Int(choice)]}").join(", ")
+    text.add("Crop {row.crop}: {wins}, out of {row.ways} each. You chose {row.chosen.letter}.\n")
+  }
+
+  text
+    + if has_won {
+      "You won on try {try_number}."
+    } else if rows.last_where(row => row.wins.any(count => count > 0)) is some(row) {
+      "Your last chance was crop {row.crop}."
+    } else {
+      "There was no way to win from this opening."
+    }
 }

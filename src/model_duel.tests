@@ -138,17 +138,56 @@ fn Duel.crop(edit self, choice: Choice) {
   @say("{@side_name()}{spending} crops to {letter(choice)}.")
   @descent.add("\n{zooms[@turn]}: {@side_name()}{probing} cropped to {letter(choice)}.\n")
   @descent.add("{@square.outlined(choice)}\n")
+  @advance(choice)
+}
+
+fn Duel.advance(edit self, choice: Choice) {
   @square = @square.after(choice)
   @turn += 1
   @probed.clear()
 }
 
+// Returns who wins each of the ways that a duel could go on.
+fn winners(take duel: Duel, player: Terrain) -> List<Terrain> {
+  if duel.turn == 8 { return [duel.square.center()] }
+  if duel.side() == player {
+    return Choice.all.flat_map(next => winners_after(duel, next, player))
+  }
+
+  answer = duel.computer_choice()
+  winners_after(duel, answer, player)
+}
+
+fn winners_after(take duel: Duel, choice: Choice, player: Terrain) -> List<Terrain> {
+  duel.advance(choice)
+  winners(duel, player)
+}
+
+// A turn that was played, and the duel as that turn found it.
+data Played { start: Duel, choice: Choice }
+
+fn look_back(history: [Played], player: Terrain, has_won: Bool) -> Text {
+  var text = "\nLOOKING BACK: the ways to beat the computer after each letter\n"
+  var ending = "There was no way to win from this opening."
+  for played in history.filter(each => each.start.side() == player) {
+    crop = played.start.turn + 1
+    ways = Choice.all.map(choice => winners_after(played.start, choice, player))
+    [a, b, c] = ways.map(each => each.count(winner => winner == player)) else panic("three letters")
+    text.add("Crop {crop}: A {a}, B {b}, C {c}, out of {ways[0].size} each. ")
+    text.add("You chose {letter(played.choice)}.\n")
+    if a + b + c > 0 { ending = "Your last chance was crop {crop}." }
+  }
+
+  text + if has_won { "You won on try 1." } else { ending }
+}
+
 pub fn expected_output(seed: Int, player: Terrain, take lines: List<Line>) -> Text {
-  var duel = Duel { square: model.opening(seed) }
+  var duel = Duel { square: model.opening(seed) }, history = List<Played>()
   player_name = if player is :land { "Land" } else { "Sea" }
   duel.say("LAND OR SEA ZOOM (seed {seed})\n\n{messages.help}\n")
   duel.say("You are {player_name}. There are 8 crops, and each side has 3 probes in all.")
   while duel.turn < 8 {
+    start = Duel { ..duel, printed: "" }
     duel.show_picture()
     choice = if duel.side() == player {
       duel.player_choice(edit lines) else return "{duel.printed}The duel is left unfinished.\n"
@@ -156,6 +195,7 @@ pub fn expected_output(seed: Int, player: Terrain, take lines: List<Line>) -> Te
       duel.computer_choice()
     }
 
+    history.push(Played { start, choice })
     duel.crop(choice)
   }
 
@@ -163,5 +203,7 @@ pub fn expected_output(seed: Int, player: Terrain, take lines: List<Line>) -> Te
   duel.say(duel.square.pointed(75, 33))
   winner = duel.square.center()
   outcome = if winner == player { "You win!" } else { "The computer wins." }
-  "{duel.printed}The final point is {winner}. {outcome}\n"
+  duel.say("The final point is {winner}. {outcome}")
+  duel.say(look_back(history, player, winner == player))
+  duel.printed
 }
