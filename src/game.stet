@@ -25,8 +25,23 @@ pub type Game {
   pub readonly view: View,
   pub readonly turns: List<Turn> = [],
   purchases: List<Purchase> = [],
+
+  // A look-back plays hundreds of turns, so the picture and this turn's probes are surveyed once.
+  picture: Chart,
+  found: [Probe?; 3] = [none, none, none],
 }
   claim @turns.size <= crops
+
+  // What's kept is never out of date.
+  claim @picture == Chart.of(@view)
+  claim every choice: Choice {
+    @found[Int(choice)]
+      == if @purchases.any(paid => paid.turn == @turns.size and paid.choice == choice) {
+        some(probe(@view.crop(@picture.tile(choice))))
+      } else {
+        none
+      }
+  }
 
   // The picture lies wholly inside every earlier one.
   claim every turn in @turns { @view.lies_inside(turn.view) }
@@ -55,7 +70,8 @@ pub fn Game.new(seed: Int) -> Game {
   var rng = random.new(seed)
   shift = one / 4
   center = Point { x: -7 * one / 10 + rng.between(-shift, shift), y: rng.between(-shift, shift) }
-  Game { view: View { center, radius: opening_radius } }
+  view = View { center, radius: opening_radius }
+  Game { view, picture: Chart.of(view) }
 }
 
 pub fn Game.is_over(self) -> Bool { @turns.size == crops }
@@ -72,7 +88,7 @@ pub fn turns_of(side: Terrain) -> List<Int> {
 pub fn Game.chart(self) -> Chart {
   claim result.shows(@view)
 
-  Chart.of(@view)
+  @picture
 }
 
 pub fn Game.crop(edit self, choice: Choice) {
@@ -87,9 +103,11 @@ pub fn Game.crop(edit self, choice: Choice) {
       Turn { view: old @view, side: old @mover(), choice, tile: Chart.of(old @view).tile(choice) },
     ]
 
-  tile = @chart().tile(choice)
+  tile = @picture.tile(choice)
   @turns.push(Turn { view: @view, side: @mover(), choice, tile })
   @view = @view.crop(tile)
+  @picture = @found[Int(choice)]?.chart else Chart.of(@view)
+  @found = [none, none, none]
 }
 
 // The final point is the center of the last crop.
@@ -140,6 +158,7 @@ pub fn Game.back_at(self, turn: Int) -> Game {
     view: @turns[turn].view,
     turns: copy @turns[..turn],
     purchases: @purchases.filter(paid => paid.turn < turn),
+    picture: Chart.of(@turns[turn].view),
   }
 }
 
@@ -160,6 +179,7 @@ pub fn Game.buy_probe(edit self, choice: Choice) {
   if @has_paid_for(choice) { return }
   if @probes_left(@mover()) == 0 { fail NoProbesLeft {} }
   @purchases.push(Purchase { side: @mover(), turn: @turns.size, choice })
+  @found[Int(choice)] = probe(@view.crop(@picture.tile(choice)))
 }
 
 // Says that all of a probe's findings are the land test of the points that they stand for.
@@ -186,10 +206,6 @@ fn probe(tile_view: View) -> Probe {
   Probe { survey, chart, under_letters, center: plane.terrain_at(tile_view.center) }
 }
 
-fn Game.findings(self, chart: Chart, choice: Choice) -> Probe? {
-  if @has_paid_for(choice) { probe(@view.crop(chart.tile(choice))) } else { none }
-}
-
 // Returns all that the side whose turn it is may know.
 pub fn Game.sight(self) -> Sight {
   claim result.side == @mover() and result.crops_left + @turns.size == crops
@@ -204,13 +220,12 @@ pub fn Game.sight(self) -> Sight {
     }
   }
 
-  chart = @chart()
   Sight {
     side: @mover(),
     crops_left: crops - @turns.size,
     probes_left: @probes_left(@mover()),
-    probes: [@findings(chart, :a), @findings(chart, :b), @findings(chart, :c)],
-    chart,
+    probes: @found,
+    chart: @picture,
   }
 }
 

@@ -1,11 +1,12 @@
 // Counts the ways that the player could have won a finished duel.
+import parallel
 import ./chart { Choice }
 import ./computer_turn { computer_choice }
 import ./game { Game, crops }
 import ./plane { Terrain }
 
 // One of the player's crops. Each letter had the same number of ways to go on.
-pub data Row { crop: Int, wins: [Int; 3], ways: Int, chosen: Choice }
+pub data Row { crop: Int, wins: List<Int>, ways: Int, chosen: Choice }
 
 // Returns a row for each of the player's crops, in order.
 pub fn rows(duel: Game, player: Terrain) -> List<Row> uses nothing {
@@ -20,7 +21,7 @@ fn row(duel: Game, turn: Int) -> Row {
   start = duel.back_at(turn)
   Row {
     crop: turn + 1,
-    wins: [winning_ways(start, :a), winning_ways(start, :b), winning_ways(start, :c)],
+    wins: parallel.map(Choice.all, choice => winning_ways(start, choice)),
     ways: 3.pow((crops - 1 - turn) / 2),
     chosen: duel.turns[turn].choice,
   }

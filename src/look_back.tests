@@ -50,7 +50,7 @@ test "each count is how many of its ways win in a retry, whatever is probed" (
 ) {
   duel = played_out(Game.new(seed), player, copy moves[..])
   for row in rows(duel, player) {
-    var wins = [0, 0, 0]
+    var wins: List<Int> = [0, 0, 0]
     for way in 0..3 * row.ways {
       // The digits of `way`, in base 3, are its letters.
       later_moves = List.filled_by(4, place => {
