@@ -1,5 +1,7 @@
 // Reads what the player types.
 import ./chart { Choice }
+import ./game
+import ./plane { Terrain }
 import ./sight { Action }
 
 pub type Command = act(Action) | look | help | quit
@@ -12,6 +14,23 @@ pub fn parse(line: [u8]) -> Command? {
     ["quit"] | ["q"] => :quit
     [letter] | ["crop", letter] => :act(:crop(try Choice.from_name(letter)))
     ["probe", letter] | ["p", letter] => :act(:probe(try Choice.from_name(letter)))
+    else => none
+  }
+}
+
+// A retry holds its turn, which counts from 0.
+pub type NextTry = retry(turn: Int) | swap
+pub type AfterDuel = again(NextTry) | look | help | quit
+
+pub fn parse_after_duel(line: [u8], player: Terrain) -> AfterDuel? {
+  text = (try line.utf8()).lower_ascii()
+  match text.words().list() {
+    ["look"] => :look
+    ["help"] | ["?"] => :help
+    ["quit"] | ["q"] => :quit
+    ["swap"] => :again(:swap)
+    ["retry", crop] =>
+      :again(:retry(try game.turns_of(player).first_where(turn => crop == "{turn + 1}")))
     else => none
   }
 }
@@ -46,4 +65,30 @@ test "of all the lines of up to three words, only twelve are moves" {
     for start in ["", "crop "] { expect moves.get("{start}{choice}") == :crop(choice) }
     for start in ["p ", "probe "] { expect moves.get("{start}{choice}") == :probe(choice) }
   }
+}
+
+test "during a duel, retry and swap are mistyped lines" {
+  expect parse(each("retry 1", "retry 2", "swap")) is none
+}
+
+test "after a duel, commands ignore case and spacing too" {
+  expect parse_after_duel(each("retry 4", " RETRY  4 ", "Retry\t4"), :land) == :again(:retry(3))
+  expect parse_after_duel(each("swap", " Swap "), :land) == :again(:swap)
+  expect parse_after_duel(each("help", "?"), :land) == :help
+  expect parse_after_duel(each("quit", "Q"), :land) == :quit
+  expect parse_after_duel("LOOK", :land) == :look
+}
+
+test "only the player's own four crops can be retried" {
+  (player, own) = each((Terrain.sea, [1, 3, 5, 7]), (Terrain.land, [2, 4, 6, 8]))
+  for crop in -2..=12 {
+    typed = parse_after_duel("retry {crop}", player)
+    if own.has(crop) { expect typed == :again(:retry(crop - 1)) } else { expect typed is none }
+  }
+}
+
+test "after a duel, anything else is refused" {
+  line = each("", "a", "p a", "retry", "retry4", "retry 04", "retry +4", "retry 4 6", "swap 4")
+  expect parse_after_duel(line, :land) is none
+  expect parse_after_duel([0xff], :land) is none
 }
