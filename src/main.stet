@@ -3,7 +3,7 @@ import cli
 import io
 import system
 import ./chart { Choice }
-import ./command
+import ./command { NextTry }
 import ./computer_turn { computer_choice }
 import ./game { Game }
 import ./look_back
@@ -126,7 +126,7 @@ fn play_turn(edit duel: Game, player: Terrain, edit input: io.Reader) -> Bool {
 }
 
 // Returns the winner, or none if the player leaves.
-fn play(edit duel: Game, player: Terrain) -> Terrain? {
+fn play(edit duel: Game, player: Terrain, edit input: io.Reader) -> Terrain? {
   claim if succeeds { result == duel.winner() }
 
   // The duel is left unfinished only if a turn was cut short.
@@ -137,7 +137,6 @@ fn play(edit duel: Game, player: Terrain) -> Terrain? {
   claim never uses Stdout except [play_turn]
   claim never uses Log
 
-  var input = io.stdin()
   while not duel.is_over() {
     if not play_turn(edit duel, player, edit input) { return none }
   }
@@ -145,22 +144,46 @@ fn play(edit duel: Game, player: Terrain) -> Terrain? {
   duel.winner()
 }
 
+// Shows the look-back, and returns the try that the player asks for, or none if they leave.
+fn next_try(looking_back: Str, player: Terrain, edit input: io.Reader) -> NextTry? {
+  Console.print(looking_back)
+  loop {
+    Console.print(messages.what_next(player))
+    match command.parse_after_duel(try input.read_line(), player) {
+      some(:again(next)) => return next
+      some(:look) => Console.print(looking_back)
+      some(:help) => Console.print(messages.help)
+      some(:quit) => return none
+      none => Console.print(messages.not_understood_now)
+    }
+  }
+}
+
+// Plays one try after another, until the player leaves.
+fn play_tries(take duel: Game, take player: Terrain) {
+  var input = io.stdin(), try_number = 1
+  loop {
+    winner = play(edit duel, player, edit input) else return Console.print(messages.unfinished)
+    Console.print(messages.descent(duel))
+    Console.print(messages.verdict(winner, player))
+
+    looking_back = messages.looking_back(look_back.rows(duel, player), winner == player, try_number)
+    match next_try(looking_back, player, edit input) {
+      some(:retry(turn)) => duel = duel.back_at(turn)
+      some(:swap) => (duel, player) = (duel.back_at(0), player.other())
+      none => return
+    }
+
+    try_number += 1
+    Console.print(messages.new_try(try_number, duel.turns.size + 1, player))
+  }
+}
+
 fn main() -> u8 {
   options = cli.read<Options>("land-or-sea") catch e { return cli.report(e) }
   seed = options.seed else Random.below(1_000_000)
   Console.print(messages.welcome(options.side, seed))
-
-  var duel = Game.new(seed)
-  winner = play(edit duel, options.side) catch e { return io.report(1, "land-or-sea: {e}") }
-  if winner is some(side) {
-    Console.print(messages.descent(duel))
-    Console.print(messages.verdict(side, options.side))
-    Console.print(
-      messages.looking_back(look_back.rows(duel, options.side), side == options.side, 1)
-    )
-  } else {
-    Console.print(messages.unfinished)
-  }
+  play_tries(Game.new(seed), options.side) catch e { return io.report(1, "land-or-sea: {e}") }
 
   0
 }

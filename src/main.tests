@@ -63,6 +63,8 @@ table Harmless | line: Str {
   two_letters  | "a b"
   look         | "look"
   help         | "help"
+  retry        | "retry 2"
+  swap         | "swap"
 }
 
 test "a stray line costs neither a turn nor a probe" (stray: Harmless, side: Terrain)
@@ -174,11 +176,14 @@ test "whatever is typed, the output is the model's" (seed: Int, side: Terrain, l
 data PlayedTurn { probes: FewChoices, crop: Choice }
 type FewChoices = List<Choice> where it.size <= 2
 
+fn lines_for(turns: [PlayedTurn]) -> List<Line> {
+  turns.flat_map(turn => turn.probes.map(choice => Line.probe(choice)) + [:crop(turn.crop)])
+}
+
 test "a finished duel's output is the model's" (seed: Int, side: Terrain, turns: [PlayedTurn; 4])
     with scenarios {
-  lines = turns.flat_map(turn => turn.probes.map(choice => Line.probe(choice)) + [:crop(turn.crop)])
   with_tool(() => {
-    expect modeled_transcript(seed, side, lines).contains("THE DESCENT")
+    expect modeled_transcript(seed, side, lines_for(turns)).contains("THE DESCENT")
   })
 }
 
@@ -232,6 +237,7 @@ test "a verdict is followed by a look-back at the player's four crops" with scen
       Crop 6: A 0, B 0, C 0, out of 3 each. You chose C.
       Crop 8: A 0, B 0, C 0, out of 1 each. You chose A.
       Your last chance was crop 4.
+      Type retry 2, 4, 6 or 8, or swap, or quit.
       """
   })
 }
@@ -244,5 +250,60 @@ test "a look-back ends with the win, the last chance, or that there was none" wi
   )
   with_tool(() => {
     expect after_verdict(transcript(arguments, moves.words().list())).lines()[6] == ending
+  })
+}
+
+type Round = Int where 0 <= it < 4
+
+test "a retry or a swap, and whatever is typed next, gives the model's output" (
+  seed: Int,
+  side: Terrain,
+  turns: [PlayedTurn; 4],
+  retried: Round?,
+  later: Lines,
+) with scenarios {
+  set_time_limit(120s)
+  again: Line = if retried is some(round) {
+    :retry(2 * round + if side is :sea { 1 } else { 2 })
+  } else {
+    :swap
+  }
+
+  with_tool(() => {
+    expect modeled_transcript(seed, side, lines_for(turns) + [again] + later).contains("\nTry 2, ")
+  })
+}
+
+test "each try goes on from the one before, on the side that was last played" with scenarios {
+  set_time_limit(120s)
+  first: List<Line> = [:probe(:a), :crop(:a), :crop(:b), :probe(:c), :crop(:c), :crop(:a)]
+  second: List<Line> = [:swap, :probe(:b), :crop(:b), :crop(:a), :probe(:a), :crop(:a), :crop(:c)]
+  third: List<Line> = [:retry(6), :look, :retry(5), :probe(:a), :crop(:b), :crop(:b)]
+  with_tool(() => {
+    expect lines_starting(modeled_transcript(10, :land, first + second + third + [:swap]), ["Try"])
+      == [
+        "Try 2, from crop 1. You are Sea.",
+        "Try 3, from crop 5. You are Sea.",
+        "Try 4, from crop 1. You are Land.",
+      ]
+  })
+}
+
+test "leaving after a look-back prints nothing more" with scenarios {
+  with_tool(() => {
+    ended = transcript("--seed 10", ["a", "b", "c", "a"])
+    expect transcript("--seed 10", ["a", "b", "c", "a", each("quit", "q"), "swap"]) == ended
+  })
+}
+
+test "the look-back and its prompt appear before the program waits for an answer" with scenarios {
+  with_tool(() => {
+    process = start_command("--seed 10", has_terminal: true)
+    process.type_text("a\nb\nc\na\n")
+    expect becomes_true(1s, () => process.terminal_output().contains("Type retry 2, 4, 6 or 8"))
+    process.type_text("retry 8\n")
+    expect becomes_true(1s, () => process.terminal_output().contains("Try 2, from crop 8."))
+    process.type_text("quit\n")
+    expect process.wait_for_exit(1s) == 0
   })
 }

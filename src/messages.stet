@@ -19,9 +19,12 @@ pub const help = """
     look         show the picture again
     help         show these rules again
     quit         leave the duel
+    retry 3      once the duel is over, play on again from your crop 3
+    swap         once the duel is over, play its opening as the other side
   """
 
 pub const not_understood = "That isn't a command. Try: a, b, c, probe a, look, help or quit."
+pub const not_understood_now = "That isn't a command now."
 pub const no_probes_left = "You have no probes left."
 pub const unfinished = "The duel is left unfinished."
 
@@ -124,4 +127,12 @@ pub fn looking_back(rows: [Row], has_won: Bool, try_number: Int) -> Text {
     } else {
       "There was no way to win from this opening."
     }
+}
+
+pub fn what_next(player: Terrain) -> Text {
+  "Type retry {if player is :sea { "1, 3, 5 or 7" } else { "2, 4, 6 or 8" }}, or swap, or quit."
+}
+
+pub fn new_try(try_number: Int, crop: Int, player: Terrain) -> Text {
+  "\nTry {try_number}, from crop {crop}. You are {player.title}."
 }

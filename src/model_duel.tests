@@ -1,5 +1,5 @@
-// A plain model of all that a duel prints, for any lines that the player types. It keeps its own
-// count of turns and probes, and asks the real computer for its moves.
+// A plain model of all that the game prints, for any lines that the player types. It keeps its own
+// count of tries, turns and probes, and asks the real computer for its moves.
 import ./chart { Chart, Choice }
 import ./computer
 import ./messages
@@ -7,12 +7,15 @@ import ./model { Square }
 import ./plane { Terrain }
 import ./sight { Probe, Sight }
 
-pub type Line = crop(Choice) | probe(Choice) | look | help | typo | quit
+pub type CropNumber = Int where 1 <= it <= 8
+pub type Line = crop(Choice) | probe(Choice) | retry(CropNumber) | swap | look | help | typo | quit
 
 pub fn Line.text(self) -> Text {
   match self {
     :crop(choice) => "{choice}"
     :probe(choice) => "probe {choice}"
+    :retry(crop) => "retry {crop}"
+    :swap => "swap"
     :look => "look"
     :help => "help"
     :typo => "probe d"
@@ -87,7 +90,7 @@ fn Duel.player_choice(edit self, edit lines: List<Line>) -> Choice? {
       }
       :look => @show_picture()
       :help => @say(messages.help)
-      :typo => @say(messages.not_understood)
+      :typo | :retry(_) | :swap => @say(messages.not_understood)
       :quit => return none
     }
   }
@@ -166,7 +169,7 @@ fn winners_after(take duel: Duel, choice: Choice, player: Terrain) -> List<Terra
 // A turn that was played, and the duel as that turn found it.
 data Played { start: Duel, choice: Choice }
 
-fn look_back(history: [Played], player: Terrain, has_won: Bool) -> Text {
+fn look_back(history: [Played], player: Terrain, has_won: Bool, try_number: Int) -> Text {
   var text = "\nLOOKING BACK: the ways to beat the computer after each letter\n"
   var ending = "There was no way to win from this opening."
   for played in history.filter(each => each.start.side() == player) {
@@ -178,32 +181,80 @@ fn look_back(history: [Played], player: Terrain, has_won: Bool) -> Text {
     if a + b + c > 0 { ending = "Your last chance was crop {crop}." }
   }
 
-  text + if has_won { "You won on try 1." } else { ending }
+  text + if has_won { "You won on try {try_number}." } else { ending }
 }
 
-pub fn expected_output(seed: Int, player: Terrain, take lines: List<Line>) -> Text {
-  var duel = Duel { square: model.opening(seed) }, history = List<Played>()
-  player_name = if player is :land { "Land" } else { "Sea" }
-  duel.say("LAND OR SEA ZOOM (seed {seed})\n\n{messages.help}\n")
-  duel.say("You are {player_name}. There are 8 crops, and each side has 3 probes in all.")
-  while duel.turn < 8 {
-    start = Duel { ..duel, printed: "" }
-    duel.show_picture()
-    choice = if duel.side() == player {
-      duel.player_choice(edit lines) else return "{duel.printed}The duel is left unfinished.\n"
-    } else {
-      duel.computer_choice()
-    }
-
+// Plays to the verdict, and returns the winner, or none if the player leaves.
+fn Duel.play(
+  edit self,
+  player: Terrain,
+  edit history: List<Played>,
+  edit lines: List<Line>,
+) -> Terrain? {
+  while @turn < 8 {
+    start = Duel { ..self, printed: "" }
+    @show_picture()
+    choice = if @side() == player { try @player_choice(edit lines) } else { @computer_choice() }
     history.push(Played { start, choice })
-    duel.crop(choice)
+    @crop(choice)
   }
 
-  duel.say("\nTHE DESCENT\n{duel.descent}\nx6,561: the arrows mark the final point.")
-  duel.say(duel.square.pointed(75, 33))
-  winner = duel.square.center()
+  @say("\nTHE DESCENT\n{@descent}\nx6,561: the arrows mark the final point.")
+  @say(@square.pointed(75, 33))
+  winner = @square.center()
   outcome = if winner == player { "You win!" } else { "The computer wins." }
-  duel.say("The final point is {winner}. {outcome}")
-  duel.say(look_back(history, player, winner == player))
-  duel.printed
+  @say("The final point is {winner}. {outcome}")
+  winner
+}
+
+// Returns the crop that the next try starts from and the player's side in it, or none if they
+// leave.
+fn Duel.next_try(
+  edit self,
+  player: Terrain,
+  counts: Str,
+  edit lines: List<Line>,
+) -> (Int, Terrain)? {
+  (own, other_side) = if player is :sea {
+    ([1, 3, 5, 7], Terrain.land)
+  } else {
+    ([2, 4, 6, 8], Terrain.sea)
+  }
+
+  @say(counts)
+  loop {
+    @say("Type retry {own[0]}, {own[1]}, {own[2]} or {own[3]}, or swap, or quit.")
+    if lines.is_empty() { return none }
+    match lines.remove(0) {
+      :retry(crop) if own.has(crop) => return (crop, player)
+      :swap => return (1, other_side)
+      :look => @say(counts)
+      :help => @say(messages.help)
+      :quit => return none
+      :retry(_) | :crop(_) | :probe(_) | :typo => @say("That isn't a command now.")
+    }
+  }
+}
+
+fn name_of(side: Terrain) -> Str {
+  if side is :land { "Land" } else { "Sea" }
+}
+
+pub fn expected_output(seed: Int, take player: Terrain, take lines: List<Line>) -> Text {
+  var duel = Duel { square: model.opening(seed) }, history = List<Played>(), try_number = 1
+  duel.say("LAND OR SEA ZOOM (seed {seed})\n\n{messages.help}\n")
+  duel.say("You are {name_of(player)}. There are 8 crops, and each side has 3 probes in all.")
+  loop {
+    winner = duel.play(player, edit history, edit lines)
+      else return "{duel.printed}The duel is left unfinished.\n"
+    counts = look_back(history, player, winner == player, try_number)
+    (crop, side) = duel.next_try(player, counts, edit lines) else return duel.printed
+
+    // The program works out what stands, where the model goes back to a copy that it kept.
+    duel = Duel { ..history[crop - 1].start, printed: duel.printed }
+    history.truncate(crop - 1)
+    player = side
+    try_number += 1
+    duel.say("\nTry {try_number}, from crop {crop}. You are {name_of(player)}.")
+  }
 }

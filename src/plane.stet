@@ -18,6 +18,10 @@ pub table Terrain | title: Str {
   sea             | "Sea"
 }
 
+pub fn Terrain.other(self) -> Terrain {
+  if self is :land { :sea } else { :land }
+}
+
 // What the test found at a point. The sea is shallower where a point took longer to escape.
 pub type Sounding = land | sea(squarings: Int)
 
