@@ -1,4 +1,6 @@
 // These tests run the real main on a simulated machine.
+import codec
+import sha256
 import server/scenarios { CommandResult, becomes_true, run_command, start_command }
 import ./model_duel { Line }
 
@@ -306,4 +308,108 @@ test "the look-back and its prompt appear before the program waits for an answer
     process.type_text("quit\n")
     expect process.wait_for_exit(1s) == 0
   })
+}
+
+// Sessions whose output the owner gave in full. Each test spells out the lines that it's about, and
+// the digest covers the rest.
+fn check_session(arguments: Str, input: Str, starts: [Str], lines: [Str], digest: Str) {
+  with_tool(() => {
+    output = transcript(arguments, input.lines())
+    expect lines_starting(output, starts).join("\n") == lines.join("\n")
+    expect codec.hex(sha256.sha256(output)) == digest
+  })
+}
+
+test "retry and swap are mistyped lines during a duel, and the help ends with them" with scenarios {
+  check_session(
+    "--side sea --seed 5",
+    input: "retry 1\nswap\nhelp\nquit\n",
+    starts: ["That isn't", "  retry", "  swap", "The duel"],
+    lines: [
+      "  retry 3      once the duel is over, play on again from your crop 3",
+      "  swap         once the duel is over, play its opening as the other side",
+      "That isn't a command. Try: a, b, c, probe a, look, help or quit.",
+      "That isn't a command. Try: a, b, c, probe a, look, help or quit.",
+      "  retry 3      once the duel is over, play on again from your crop 3",
+      "  swap         once the duel is over, play its opening as the other side",
+      "The duel is left unfinished.",
+    ],
+    digest: "558ca4b05b4f1fbf4ff0dfaad6d1298aa34a055f8041210f317af765b9ab6220",
+  )
+}
+
+test "a look-back says when there was no way to win" with scenarios {
+  check_session(
+    "--side sea --seed 5824",
+    input: "a\nb\nc\na\n",
+    starts: ["There was", "Type"],
+    lines: [
+      "There was no way to win from this opening.",
+      "Type retry 1, 3, 5 or 7, or swap, or quit.",
+    ],
+    digest: "e0e25615c205d19de07c20bbdd4a98cfa1af0bcae0bd55b65f600a64fca5e205",
+  )
+}
+
+test "a retry keeps the earlier probes, charges for the rest again, and can win" with scenarios {
+  check_session(
+    "--side land --seed 10",
+    input: "p a\na\np b\nb\np c\nc\na\n RETRY  4 \np b\nc\np a\np c\na\na\nquit\n",
+    starts: ["Try", "Crop 4", "x27:", "x243:", "Your last", "You won"],
+    lines: [
+      "Crop 4 of 8, at x27. Land to choose. Probes: Sea 3, Land 2.",
+      "x27: Land probed B, then cropped to B.",
+      "x243: Land probed C, then cropped to C.",
+      "Crop 4: A 1, B 0, C 5, out of 9 each. You chose B.",
+      "Your last chance was crop 4.",
+      "Try 2, from crop 4. You are Land.",
+      "Crop 4 of 8, at x27. Land to choose. Probes: Sea 3, Land 2.",
+      "x27: Land probed B, then cropped to C.",
+      "x243: Land probed A, then cropped to A.",
+      "Crop 4: A 1, B 0, C 5, out of 9 each. You chose C.",
+      "You won on try 2.",
+    ],
+    digest: "36a89dd91b5333076bc96fc31de7c1a9e4ff05d74023f1214dcf02eb6370bbed",
+  )
+}
+
+test "stray lines after a duel change nothing, and a retry can be left unfinished" with scenarios {
+  check_session(
+    "--side land --seed 23",
+    input: "p a\na\np b\nb\np c\nc\na\nretry 1\nretry 9\nretry 06\nretry\na\n\nlook\n?\nretry 6\nretry 2\nq\nswap\n",
+    starts: ["That isn't", "LOOKING", "Try", "Crop 6 of", "The duel"],
+    lines: [
+      "Crop 6 of 8, at x243. Land to choose. Probes: Sea 2, Land 1.",
+      "LOOKING BACK: the ways to beat the computer after each letter",
+      "That isn't a command now.",
+      "That isn't a command now.",
+      "That isn't a command now.",
+      "That isn't a command now.",
+      "That isn't a command now.",
+      "That isn't a command now.",
+      "LOOKING BACK: the ways to beat the computer after each letter",
+      "Try 2, from crop 6. You are Land.",
+      "Crop 6 of 8, at x243. Land to choose. Probes: Sea 2, Land 1.",
+      "That isn't a command. Try: a, b, c, probe a, look, help or quit.",
+      "The duel is left unfinished.",
+    ],
+    digest: "73c6d96de037cad143d5797ee6a84cdef958e93f93ea2908a31392e36dd7f40e",
+  )
+}
+
+test "a swap plays the same opening as the other side, with three probes each" with scenarios {
+  check_session(
+    "--side sea --seed 29",
+    input: "p a\np b\nb\np a\na\na\na\nSwap\np c\n",
+    starts: ["You won", "Try", "Crop 1", "The duel"],
+    lines: [
+      "Crop 1 of 8, at x1. Sea to choose. Probes: Sea 3, Land 3.",
+      "Crop 1: A 2, B 2, C 4, out of 27 each. You chose B.",
+      "You won on try 1.",
+      "Try 2, from crop 1. You are Land.",
+      "Crop 1 of 8, at x1. Sea to choose. Probes: Sea 3, Land 3.",
+      "The duel is left unfinished.",
+    ],
+    digest: "a50c75f4fc22cea8a94bcc670a57628b45b553e6d021054ef41ba5c5bbb1935c",
+  )
 }

@@ -18,6 +18,19 @@ done
 test "$(grep -c "^That isn't a command" out)" = 2
 tail -n 9 out | head -n 1 | grep -q '^The final point is'
 
+# So they are after the duel.
+{ printf 'a\nb\nc\na\n'; head -c 20000000 /dev/zero | tr '\0' x; printf '\n\377\376\nswap\r\n'; } |
+  "$PROGRAM" > out
+test "$(grep -c "^That isn't a command now" out)" = 2
+grep -q '^Try 2, from crop 1. You are Sea.$' out
+
+# Tries go on, and a look-back takes under a second. Sea's are the longest, and this opening's are
+# among the slowest.
+{ printf 'a\nb\nc\na\n'; for try in $(seq 2 20); do printf 'retry 7\na\n'; done; } > moves
+timeout 20 "$PROGRAM" --side sea --seed 45 < moves > out
+test "$(grep -c '^LOOKING BACK' out)" = 20
+grep -q '^Try 20, from crop 7. You are Sea.$' out
+
 # Input that can't be read, here a folder, is reported and exits with 1.
 status=0
 "$PROGRAM" < . > out 2> err || status=$?
