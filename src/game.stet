@@ -46,6 +46,11 @@ pub type Game {
   // The picture lies wholly inside every earlier one.
   claim every turn in @turns { @view.lies_inside(turn.view) }
 
+  // So did each picture before it, which a retry may go back to.
+  claim every index, later in @turns {
+    every earlier in 0..index { later.view.lies_inside(@turns[earlier].view) }
+  }
+
   // The turns retrace the descent: each one's tile is the picture that came next.
   claim every index, turn in @turns {
     turn.view.crop(turn.tile)

@@ -146,6 +146,31 @@ fn play(edit duel: Game, player: Terrain, edit input: io.Reader) -> Terrain? {
 
 // Shows the look-back, and returns the try that the player asks for, or none if they leave.
 fn next_try(looking_back: Str, player: Terrain, edit input: io.Reader) -> NextTry? {
+  // There's another try only when the latest line asked for it, and such a line always gets one.
+  claim if succeeds and result is some(next) {
+    last command.parse_after_duel returned typed and typed == :again(next)
+  }
+
+  claim before io.Reader.read_line(_, _) {
+    not last command.parse_after_duel returned some(:again(_))
+  }
+
+  // Every line is read whole, and none is passed over.
+  claim before io.Reader.read_line(_, max_bytes) {
+    max_bytes == system.no_limit
+      and io.Reader.read_line.calls.size == command.parse_after_duel.calls.size
+  }
+
+  claim before command.parse_after_duel(line, side) {
+    side == player and last io.Reader.read_line returned some(typed) and typed == line
+  }
+
+  // A mistyped line doesn't end the program.
+  claim if fails { io.Reader.read_line failed _ }
+  claim if succeeds and result is none {
+    last io.Reader.read_line returned none or last command.parse_after_duel returned some(:quit)
+  }
+
   Console.print(looking_back)
   loop {
     Console.print(messages.what_next(player))
@@ -161,6 +186,33 @@ fn next_try(looking_back: Str, player: Terrain, edit input: io.Reader) -> NextTr
 
 // Plays one try after another, until the player leaves.
 fn play_tries(take duel: Game, take player: Terrain) {
+  // A later try gets nothing but the duel just finished, taken back to the turn that was asked for.
+  claim before play(start, side, _) {
+    if play called {
+      last Game.back_at(_, turn) returned earlier
+        and start == earlier
+        and last next_try(_, previous, _) returned some(next)
+        and match next {
+          :retry(asked) => turn == asked and side == previous
+          :swap => turn == 0 and side != previous
+        }
+    } else {
+      start == old duel and side == old player
+    }
+  }
+
+  // What's looked back on and taken back is the duel whose descent was just told, from the side
+  // that played it.
+  claim before Game.back_at(finished, _) {
+    last messages.descent(told) returned _ and told == finished
+  }
+
+  claim before look_back.rows(_, side) {
+    last play(_, played, _) returned some(_) and side == played
+  }
+
+  claim before next_try(_, side, _) { last play(_, played, _) returned some(_) and side == played }
+
   var input = io.stdin(), try_number = 1
   loop {
     winner = play(edit duel, player, edit input) else return Console.print(messages.unfinished)
