@@ -2,6 +2,7 @@
 import ./chart { Choice }
 import ./computer
 import ./game { Game }
+import ./position { position_of }
 
 // Plays up to the crop, and returns it. It can use no port, so it can't give a probe away.
 pub fn computer_choice(edit duel: Game) -> Choice uses nothing {
@@ -14,15 +15,33 @@ pub fn computer_choice(edit duel: Game) -> Choice uses nothing {
 
   claim computer.next_action(duel.sight()) == :crop(result)
 
+  // Its answer depends on nothing but the position, so it's the same in a look-back as in play.
+  claim if (old duel).is_at_turn_start() {
+    player = duel.mover().other()
+    position_of(duel, player).after_crop(result) == position_of(old duel, player).after_answer()
+  }
+
   // It always comes to a crop, and never by way of a probe that it can't pay for.
   claim terminates
   claim Game.buy_probe never failed
 
+  prove if duel.is_at_turn_start() {
+    duel.sight() == position_of(duel, duel.mover().other()).computer_sight()
+  }
+
   loop {
     decreases duel.probes_left(duel.mover())
+    invariant position.answer(duel.view, duel.sight())
+      == position.answer(duel.view, (old duel).sight())
 
-    match computer.next_action(duel.sight()) {
-      :probe(choice) => duel.buy_probe(choice) catch _ { panic("the computer overspent") }
+    sight = duel.sight()
+    match computer.next_action(sight) {
+      :probe(choice) => {
+        duel.buy_probe(choice) catch _ { panic("the computer overspent") }
+        prove duel.sight() == game.sight_after_probe(duel.view, sight, choice)
+        prove position.answer(duel.view, sight)
+          == position.answer(duel.view, game.sight_after_probe(duel.view, sight, choice))
+      }
       :crop(choice) => return choice
     }
   }

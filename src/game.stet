@@ -181,6 +181,10 @@ pub fn Game.buy_probe(edit self, choice: Choice) {
     @purchases == old @purchases + [Purchase { side: @mover(), turn: @turns.size, choice }]
   }
 
+  claim if succeeds and not old @has_paid_for(choice) {
+    @sight() == sight_after_probe(@view, (old self).sight(), choice)
+  }
+
   if @has_paid_for(choice) { return }
   if @probes_left(@mover()) == 0 { fail NoProbesLeft {} }
   @purchases.push(Purchase { side: @mover(), turn: @turns.size, choice })
@@ -209,6 +213,19 @@ fn probe(tile_view: View) -> Probe {
     plane.terrain_at(tile_view.crop(chart.tile(:c)).center),
   ]
   Probe { survey, chart, under_letters, center: plane.terrain_at(tile_view.center) }
+}
+
+// What a side sees once it has paid for one more probe of a view.
+pub spec fn sight_after_probe(view: View, sight: Sight, choice: Choice) -> Sight {
+  if sight.probes_left <= 0 { return sight }
+  var probes = sight.probes
+  probes[Int(choice)] = probe(view.crop(sight.chart.tile(choice)))
+  Sight { ..sight, probes_left: sight.probes_left - 1, probes }
+}
+
+// Says that nothing has been probed yet on this turn.
+pub spec fn Game.is_at_turn_start(self) -> Bool {
+  every paid in @purchases { paid.turn < @turns.size }
 }
 
 // Returns all that the side whose turn it is may know.

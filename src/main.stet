@@ -9,6 +9,7 @@ import ./game { Game }
 import ./look_back
 import ./messages
 import ./plane { Terrain }
+import ./position { position_of }
 
 // A cropping duel against the computer, on the coast of the Mandelbrot set.
 data Options {
@@ -26,6 +27,7 @@ claim never uses Game.crop except [play_turn, look_back.rows]
 // Plays up to the crop, and returns it, or none if the player leaves.
 fn player_choice(edit duel: Game, edit input: io.Reader) -> Choice? {
   claim duel.view == old duel.view and duel.turns == old duel.turns
+  claim duel.probes_left(duel.mover().other()) == (old duel).probes_left(duel.mover().other())
 
   // A probe or a crop is made only when the latest line asked for it, so a mistyped one is free.
   claim before Game.buy_probe(_, choice) {
@@ -55,6 +57,8 @@ fn player_choice(edit duel: Game, edit input: io.Reader) -> Choice? {
   }
 
   loop {
+    invariant duel.probes_left(duel.mover().other()) == (old duel).probes_left(duel.mover().other())
+
     Console.print(messages.prompt(duel.probes_left(duel.mover())))
     match command.parse(try input.read_line()) {
       some(:act(:crop(choice))) => return choice
@@ -85,6 +89,8 @@ fn probe_for_player(edit duel: Game, choice: Choice) -> Text {
 
 // Returns false if the player leaves.
 fn play_turn(edit duel: Game, player: Terrain, edit input: io.Reader) -> Bool {
+  proved require duel.is_at_turn_start()
+
   // A turn is one crop, chosen by the side whose turn it is.
   claim duel.turns.size == old duel.turns.size + if succeeds and result { 1 } else { 0 }
   claim before Game.crop(_, choice) {
@@ -93,6 +99,15 @@ fn play_turn(edit duel: Game, player: Terrain, edit input: io.Reader) -> Bool {
     } else {
       last computer_choice returned chosen and chosen == choice
     }
+  }
+
+  // Whatever the player probes, it leads to the position that a look-back takes it to.
+  claim if succeeds and result {
+    start = position_of(old duel, player)
+    duel.is_at_turn_start()
+      and duel.turns.last() is some(turn)
+      and position_of(duel, player)
+        == if turn.side == player { start.after_crop(turn.choice) } else { start.after_answer() }
   }
 
   // It's cut short only if the player leaves, or their input fails.
@@ -127,6 +142,7 @@ fn play_turn(edit duel: Game, player: Terrain, edit input: io.Reader) -> Bool {
 
 // Returns the winner, or none if the player leaves.
 fn play(edit duel: Game, player: Terrain, edit input: io.Reader) -> Terrain? {
+  proved require duel.is_at_turn_start()
   claim if succeeds { result == duel.winner() }
 
   // The duel is left unfinished only if a turn was cut short.
@@ -186,6 +202,8 @@ fn next_try(looking_back: Str, player: Terrain, edit input: io.Reader) -> NextTr
 
 // Plays one try after another, until the player leaves.
 fn play_tries(take duel: Game, take player: Terrain) {
+  proved require duel.is_at_turn_start()
+
   // A later try gets nothing but the duel just finished, taken back to the turn that was asked for.
   claim before play(start, side, _) {
     if play called {
