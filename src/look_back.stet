@@ -62,15 +62,11 @@ fn after_round(take duel: Game, choice: Choice) -> Game {
     == position_of(old duel, (old duel).mover()).after_round(choice)
 
   spec player = duel.mover()
-  spec start = position_of(duel, player)
   duel.crop(choice)
-  prove position_of(duel, player) == start.after_crop(choice)
   prove duel.is_at_turn_start()
   if not duel.is_over() {
-    prove duel.mover().other() == player
     answer = computer_choice(edit duel)
     spec probed = position_of(duel, player)
-    prove probed.after_crop(answer) == start.after_crop(choice).after_answer()
     duel.crop(answer)
     prove position_of(duel, player) == probed.after_crop(answer)
   }
