@@ -29,6 +29,22 @@ The computer estimates each tile's chance of winning, and probes where the answe
 change its choice. It keeps two probes for its last turn, and spends the third only on a close call.
 Against itself, it wins nearly two duels in three as Land, so Sea is the harder side to play.
 
+## Looking back
+After the verdict, a look-back counts the ways that you could have beaten the computer after each
+letter. A way is one letter on each of your later turns, with the computer answering as it really
+would.
+
+    LOOKING BACK: the ways to beat the computer after each letter
+    Crop 2: A 6, B 8, C 3, out of 27 each. You chose A.
+    Crop 4: A 1, B 0, C 5, out of 9 each. You chose B.
+    Crop 6: A 0, B 0, C 0, out of 3 each. You chose C.
+    Crop 8: A 0, B 0, C 0, out of 1 each. You chose A.
+    Your last chance was crop 4.
+
+Then `retry 4` plays on again from your crop 4. Earlier crops and their probes stand, and both sides
+get the later probes back. Or `swap` plays the same opening as the other side. You can try as often
+as you like.
+
 ## What's proved
 The coast
 - The land test is the squaring formula in whole numbers, and never overflows.
@@ -46,8 +62,8 @@ The duel
 Probes
 - On every turn, a probe's picture, its center and what's under its letters are the land test of
   those points. They match the next picture, and on the last two turns they match the verdict.
-- Nobody gets more than three probes, or pays twice for one. A new one costs its buyer one, and a
-  repeat or a refusal costs nothing.
+- In each duel, nobody gets more than three probes, or pays twice for one. A new one costs its buyer
+  one, and a repeat or a refusal costs nothing.
 - What the game hands a player on their turn is the public picture, their own count of probes, and
   just the probes that they paid for on that turn. The other side's probes make no difference to it.
 - The findings that are drawn for you are those of the tile that you paid for, and you're never
@@ -64,23 +80,39 @@ Moves
   that very move, and a crop that you ask for ends your turn. Any other line costs nothing, and only
   quitting, or the input's ending or failing, takes you out of the duel.
 
-The proofs stop short of the screen. They cover the cells, the findings and the winner that the game
-works out, but not how those are drawn or announced, or what a line's words mean. They also say
-nothing of a run that panics: only the land test and the cropping and sampling of views are proved
-not to.
+Looking back, and trying again
+- A look-back has a row for each of your four crops, with the letter that you chose. Each count is
+  exactly how many of that letter's ways win, from the duel that a retry there would start with.
+- A turn in play leads to the same picture as that turn in a look-back, and leaves the computer the
+  same number of probes, whatever you probe.
+- A retry keeps just the crops and probes from before its turn, and a swap keeps none and changes
+  your side. All that's proved of a duel holds for them too, so the probes that stand count toward
+  the three, and the computer is handed nothing else from a look-back or an earlier try.
+- Nothing is looked back on or taken back until the duel is over.
+- There's another try just when your latest line is read as a retry or a swap. At that prompt too,
+  each line is read whole, and only quitting, or the input's ending or failing, takes you out.
+
+The proofs stop short of the screen. They cover the cells, the findings, the winner and the counts
+that the game works out, but not how those are drawn or announced, or what a line's words mean. They
+also say nothing of a run that panics: only the land test and the cropping and sampling of views are
+proved not to.
 
 ## What's checked as it runs
-No crop or probe is made after the eighth crop, and the indexes and arithmetic of charting, drawing
-and the computer's odds stay in range. A slip there would stop the program with a panic.
+No crop or probe is made after the eighth crop, a retry goes back to one of the eight, and the indexes
+and arithmetic of charting, drawing and the computer's odds stay in range. A slip there would stop
+the program with a panic.
 
 ## What's only tested
-- All that's printed, including the headings, a probe's picture and the descent. Whole duels, with
-  generated seeds and input, are compared character for character with a plain model
-  (src/model.tests and src/model_duel.tests). The model takes the opening, the help and error texts,
-  and the computer's judgment from the program, so it doesn't check those.
+- All that's printed, including the headings, a probe's picture, the descent, the look-back's last
+  line and the number of the try. Whole duels, retries and swaps, with generated seeds and input, are
+  compared character for character with a plain model (src/model.tests and src/model_duel.tests).
+  The model takes the opening, the help and error texts, and the computer's judgment from the
+  program, so it doesn't check those.
+- That a look-back takes under a second.
 - That each probe you ask for is charged to the duel in play, and then shown.
-- That every line of a duel fits in 80 columns.
-- Which lines are read as which commands, the options, the seed and the exit codes.
+- That every line that's printed fits in 80 columns.
+- Which lines are read as which commands, so that only your own crops can be retried, and the
+  options, the seed and the exit codes.
 - The numbers themselves: 500 rounds, eight crops and three probes. The proofs use the program's own
   constants.
 - The land test agrees with the textbook formula in floating point, on a grid across the island.
