@@ -8,7 +8,7 @@ import ./plane { Sounding, Terrain }
 pub data Square { x: Int, y: Int, radius: Int }
 
 // The rows of a picture, from the top.
-type Grid = List<List<Sounding>>
+pub type Grid = List<List<Sounding>>
 
 // Only the opening is taken from the program, since no rule says where a seed puts it.
 pub fn opening(seed: Int) -> Square {
@@ -59,15 +59,17 @@ fn open_tiles(grid: Grid) -> List<Int> {
 
 pub fn Square.tile(self, choice: Choice) -> Int { open_tiles(@grid(33, 15))[Int(choice)] }
 
-pub fn Square.after(self, choice: Choice) -> Square {
-  tile = @tile(choice)
+// The squares that A, B and C crop to, given this one's coarse grid.
+pub fn Square.crops(self, grid: Grid) -> List<Square> {
   third = @radius / 3
-  Square {
+  open_tiles(grid).map(tile => Square {
     x: @x + [-2, 0, 2][tile % 3] * third,
     y: @y + [2, 0, -2][tile / 3] * third,
     radius: third,
-  }
+  })
 }
+
+pub fn Square.after(self, choice: Choice) -> Square { @crops(@grid(33, 15))[Int(choice)] }
 
 // Marks each cell. A sea cell is shaded by how much of the sea that's shown is deeper.
 fn shaded(grid: Grid, is_shown: fn(Int, Int) -> Bool) -> List<List<Char>> {

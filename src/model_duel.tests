@@ -96,36 +96,35 @@ fn Duel.player_choice(edit self, edit lines: List<Line>) -> Choice? {
   }
 }
 
-fn chart_of(square: Square) -> Chart { Chart.from_survey(square.grid(33, 15).join([])) }
-
-fn Duel.findings(self, choice: Choice) -> Probe? {
-  if not @probed.has(choice) { return none }
-  inside = @square.after(choice)
+fn findings(inside: Square) -> Probe {
+  grid = inside.grid(33, 15)
+  next = inside.crops(grid)
   Probe {
-    survey: inside.grid(33, 15).join([]),
-    chart: chart_of(inside),
-    under_letters: [
-      inside.after(:a).center(),
-      inside.after(:b).center(),
-      inside.after(:c).center(),
-    ],
+    survey: grid.join([]),
+    chart: Chart.from_survey(grid.join([])),
+    under_letters: [next[0].center(), next[1].center(), next[2].center()],
     center: inside.center(),
   }
 }
 
 // The computer is told the picture and its own probes, and nothing is printed.
 fn Duel.computer_choice(edit self) -> Choice {
+  grid = @square.grid(33, 15)
+  var probes: [Probe?; 3] = [none, none, none]
   loop {
     sight = Sight {
       side: @side(),
       crops_left: 8 - @turn,
       probes_left: @own_probes(),
-      chart: chart_of(@square),
-      probes: [@findings(:a), @findings(:b), @findings(:c)],
+      chart: Chart.from_survey(grid.join([])),
+      probes,
     }
 
     match computer.next_action(sight) {
-      :probe(choice) => expect @pay_for(choice)
+      :probe(choice) => {
+        expect @pay_for(choice)
+        probes[Int(choice)] = findings(@square.crops(grid)[Int(choice)])
+      }
       :crop(choice) => return choice
     }
   }
