@@ -47,5 +47,6 @@ None.
 - Case and the spaces around a command's words are ignored. N is a word of its own, and one digit,
   so `retry4` and `retry 04` are mistyped lines.
 - Every line that's printed fits in 80 columns.
-- Quitting, or the end of the input, exits with 0. It leaves a duel unfinished and says so, and after
-  a look-back prints nothing more. Input that can't be read exits with 1, and a wrong option with 2.
+- Quitting, or the end of the input, exits with 0. It leaves a duel unfinished and says so, and
+  after a look-back prints nothing more. Input that can't be read exits with 1, and a wrong option
+  with 2.

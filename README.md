@@ -98,16 +98,16 @@ also say nothing of a run that panics: only the land test and the cropping and s
 proved not to.
 
 ## What's checked as it runs
-No crop or probe is made after the eighth crop, a retry goes back to one of the eight, and the indexes
-and arithmetic of charting, drawing and the computer's odds stay in range. A slip there would stop
-the program with a panic.
+No crop or probe is made after the eighth crop, a retry goes back to one of the eight, and the
+indexes and arithmetic of charting, drawing and the computer's odds stay in range. A slip there
+would stop the program with a panic.
 
 ## What's only tested
 - All that's printed, including the headings, a probe's picture, the descent, the look-back's last
-  line and the number of the try. Whole duels, retries and swaps, with generated seeds and input, are
-  compared character for character with a plain model (src/model.tests and src/model_duel.tests).
-  The model takes the opening, the help and error texts, and the computer's judgment from the
-  program, so it doesn't check those.
+  line and the number of the try. Whole duels, retries and swaps, with generated seeds and input,
+  are compared character for character with a plain model (src/model.tests and
+  src/model_duel.tests). The model takes the opening, the help and error texts, and the computer's
+  judgment from the program, so it doesn't check those.
 - That a look-back takes under a second.
 - That each probe you ask for is charged to the duel in play, and then shown.
 - That every line that's printed fits in 80 columns.

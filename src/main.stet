@@ -219,6 +219,11 @@ fn play_tries(take duel: Game, take player: Terrain) {
     }
   }
 
+  // Each try after the first was asked for, and they end only if the player leaves or input fails.
+  claim before play(_, _, _) { play.calls.size == next_try.calls.size }
+  claim if succeeds { last play returned none or last next_try returned none }
+  claim if fails { play failed _ or next_try failed _ }
+
   // What's looked back on and taken back is the duel whose descent was just told, from the side
   // that played it.
   claim before Game.back_at(finished, _) {
