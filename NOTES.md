@@ -1,14 +1,17 @@
 # Notes
 
 ## Open questions about the spec
-None.
+- Should a recap name the computer's probes while the duel is still on? The ticket words each line
+  as in the descent, which names them, but SPEC.md and rule 5 keep probes private, and none of the
+  ticket's cases has such a line. So it doesn't: until the duel is over, the computer's line reads
+  "Crop 7: Sea cropped to A.", whether or not it probed.
 
 ## Rules that must always hold
 1. Every crop lies wholly inside the previous one.
 2. A probe never lies: the same whole-number test decides a point for probes and for the verdict.
 3. The computer chooses from the public picture and the probes it has paid for.
 4. Nobody gets more probes than their allowance in a duel, or pays twice in it for the same one.
-5. What I probe stays private until the duel is over.
+5. What I probe stays private until the duel is over, and so does what the computer probes.
 6. We take turns, and the side that the final point lies on wins.
 7. A mistyped line costs me neither a turn nor a probe.
 8. The look-back never lies: each count is exactly how many of those ways win if I retry there and
@@ -16,6 +19,9 @@ None.
 9. A retry or a swap is a duel like any other. Nobody has more than three probes in it, counting
    those that stand, and the computer learns nothing from a look-back or an earlier try.
 10. Nothing is looked back on or taken back until the duel is over.
+11. A recap costs me neither a turn nor a probe, and changes nothing in the duel.
+12. A recap lists just the crops that led to where this duel stands, in order, each with the side and
+    letter that were played.
 
 ## Other rules
 - One person plays the computer. Land always crops last, and keeps the edge that this gives it.
@@ -29,7 +35,8 @@ None.
 - A probe shows the picture that the crop would give, the terrain at its center, and the terrain
   under each of its letters. On the last turn it points at the final point instead.
 - A turn may have several probes. Repeating one on the same turn is free.
-- How many probes each side has left is public. Which tiles were probed is told at the finish.
+- How many probes each side has left is public. Which tiles were probed is told at the finish, and
+  until then a recap names only mine.
 - Without `--seed`, the opening is random, and its seed is printed. The computer uses no chance.
 - Shading compares a sea cell with the others in its picture, so it differs between pictures.
 - Every verdict is followed, within a second, by a look-back at all four of my crops. It counts each
@@ -42,10 +49,14 @@ None.
   cost again if repeated, and the next descent doesn't mention them.
 - `swap` starts the same opening from crop 1, with me on the other side, and three probes each.
 - The first duel is try 1, and each retry or swap adds one, without limit.
+- `recap` works on my turn and after a duel. It has a line for each crop so far, worded as in the
+  descent, or "No crops yet." The turn that I'm in the middle of has no line, even if I've probed.
+- After a retry, a recap lists the crops that stand, and hides the computer's probes on them again
+  until that try is over. After a swap, it starts afresh.
 - During a duel, `retry` and `swap` are mistyped lines. After one, so are crops and probes, and
   `look` shows the look-back again.
 - Case and the spaces around a command's words are ignored. N is a word of its own, and one digit,
-  so `retry4` and `retry 04` are mistyped lines.
+  so `retry4` and `retry 04` are mistyped lines. So is `recap` with anything after it.
 - Every line that's printed fits in 80 columns.
 - Quitting, or the end of the input, exits with 0. It leaves a duel unfinished and says so, and
   after a look-back prints nothing more. Input that can't be read exits with 1, and a wrong option
