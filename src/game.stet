@@ -150,6 +150,13 @@ pub fn Game.probed_on(self, turn: Int) -> List<Choice> {
   @purchases.filter(paid => paid.turn == turn).map(paid => paid.choice)
 }
 
+// Returns the tiles that a side knows were probed on a turn. Until the duel is over, it knows only
+// of its own probes.
+pub fn Game.probes_known_to(self, side: Terrain, turn: Int) -> List<Choice> {
+  if @is_over() { return @probed_on(turn) }
+  @purchases.filter(paid => paid.side == side and paid.turn == turn).map(paid => paid.choice)
+}
+
 // Returns the duel as it stood at the start of a turn, but only once it's over.
 pub fn Game.back_at(self, turn: Int) -> Game {
   require @is_over() and 0 <= turn < crops

@@ -1,7 +1,7 @@
 // What the program says to the player.
 import ./chart { Choice }
 import ./draw
-import ./game { Game, crops, probes_each }
+import ./game { Game, Turn, crops, probes_each }
 import ./look_back { Row }
 import ./plane { Terrain }
 import ./sight { Probe }
@@ -81,6 +81,23 @@ pub fn crop_made(side: Terrain, probes_used: Int, choice: Choice) -> Text {
   "{side.title} uses {probes_used.with_noun("probe", "probes")}, and crops to {choice.letter}."
 }
 
+fn turn_played(turn: Turn, probed: [Choice]) -> Text {
+  letters = probed.map(choice => choice.letter).join(" and ")
+  probing = if letters.is_empty() { "" } else { " probed {letters}, then" }
+  "{turn.side.title}{probing} cropped to {turn.choice.letter}."
+}
+
+// Lists the crops so far, with just the probes that the player may know of.
+pub fn recap(duel: Game, player: Terrain) -> Text {
+  if duel.turns.is_empty() { return "\nRECAP\nNo crops yet." }
+  lines = List.filled_by(duel.turns.size, index => recap_line(duel, player, index))
+  "\nRECAP\n{lines.join("\n")}"
+}
+
+fn recap_line(duel: Game, player: Terrain, index: Int) -> Text {
+  "Crop {index + 1}: {turn_played(duel.turns[index], duel.probes_known_to(player, index))}"
+}
+
 // The descent's pictures have five times the coarse picture's cells, and fit in 80 columns.
 const sharp_columns = 75
 const sharp_rows = 33
@@ -95,11 +112,7 @@ pub fn descent(duel: Game) -> Text {
 
   var text = "\nTHE DESCENT\n"
   for index, turn in duel.turns {
-    letters = duel.probed_on(index).map(choice => choice.letter).join(" and ")
-    probing = if letters.is_empty() { "" } else { " probed {letters}, then" }
-    text.add(
-      "\n{magnification(index)}: {turn.side.title}{probing} cropped to {turn.choice.letter}.\n"
-    )
+    text.add("\n{magnification(index)}: {turn_played(turn, duel.probed_on(index))}\n")
     text.add("{sharp_picture(turn.view, :outline(turn.tile))}\n")
   }
 

@@ -66,3 +66,31 @@ test "the descent draws each turn's own view, and outlines the tile that was cho
 
   expect pictures[8] == final_square.pointed(75, 33)
 }
+
+test "a recap has no line for the turn in progress, even if it has probes" {
+  var duel = Game.new(1)
+  duel.buy_probe(:a)
+  expect recap(duel, :sea) == "\nRECAP\nNo crops yet."
+
+  duel.crop(:c)
+  duel.buy_probe(:b)
+  expect recap(duel, :land) == "\nRECAP\nCrop 1: Sea cropped to C."
+}
+
+test "a recap names only the player's own probes, until the duel is over" {
+  var duel = Game.new(1)
+  duel.buy_probe(:c)
+  duel.buy_probe(:a)
+  duel.crop(:b)
+  duel.buy_probe(:b)
+  duel.crop(:a)
+  seas = "Crop 1: Sea probed C and A, then cropped to B."
+  lands = "Crop 2: Land probed B, then cropped to A."
+  while not duel.is_over() {
+    expect recap(duel, :sea).lines()[2..4] == [seas, "Crop 2: Land cropped to A."]
+    expect recap(duel, :land).lines()[2..4] == ["Crop 1: Sea cropped to B.", lands]
+    duel.crop(:c)
+  }
+
+  expect recap(duel, each(Terrain.all)).lines()[2..4] == [seas, lands]
+}
