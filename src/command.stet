@@ -4,12 +4,13 @@ import ./game
 import ./plane { Terrain }
 import ./sight { Action }
 
-pub type Command = act(Action) | look | help | quit
+pub type Command = act(Action) | look | recap | help | quit
 
 pub fn parse(line: [u8]) -> Command? {
   text = (try line.utf8()).lower_ascii()
   match text.words().list() {
     ["look"] => :look
+    ["recap"] => :recap
     ["help"] | ["?"] => :help
     ["quit"] | ["q"] => :quit
     [letter] | ["crop", letter] => :act(:crop(try Choice.from_name(letter)))
@@ -20,12 +21,13 @@ pub fn parse(line: [u8]) -> Command? {
 
 // A retry holds its turn, which counts from 0.
 pub type NextTry = retry(turn: Int) | swap
-pub type AfterDuel = again(NextTry) | look | help | quit
+pub type AfterDuel = again(NextTry) | look | recap | help | quit
 
 pub fn parse_after_duel(line: [u8], player: Terrain) -> AfterDuel? {
   text = (try line.utf8()).lower_ascii()
   match text.words().list() {
     ["look"] => :look
+    ["recap"] => :recap
     ["help"] | ["?"] => :help
     ["quit"] | ["q"] => :quit
     ["swap"] => :again(:swap)
@@ -91,4 +93,14 @@ test "after a duel, anything else is refused" {
   line = each("", "a", "p a", "retry", "retry4", "retry 04", "retry +4", "retry 4 6", "swap 4")
   expect parse_after_duel(line, :land) is none
   expect parse_after_duel([0xff], :land) is none
+}
+
+test "recap is a command at both prompts, but only by itself" {
+  line = each("recap", " RECAP ", "Recap\t")
+  expect parse(line) == :recap
+  expect parse_after_duel(line, :land) == :recap
+  for mistyped in ["recap 2", "recap a", "recap recap", "recap2", "re cap"] {
+    expect parse(mistyped) is none
+    expect parse_after_duel(mistyped, :land) is none
+  }
 }

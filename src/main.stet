@@ -64,6 +64,7 @@ fn player_choice(edit duel: Game, edit input: io.Reader) -> Choice? {
       some(:act(:crop(choice))) => return choice
       some(:act(:probe(choice))) => Console.print(probe_for_player(edit duel, choice))
       some(:look) => Console.print(messages.public_picture(duel))
+      some(:recap) => Console.print(messages.recap(duel, duel.mover()))
       some(:help) => Console.print(messages.help)
       some(:quit) => return none
       none => Console.print(messages.not_understood)
@@ -161,7 +162,7 @@ fn play(edit duel: Game, player: Terrain, edit input: io.Reader) -> Terrain? {
 }
 
 // Shows the look-back, and returns the try that the player asks for, or none if they leave.
-fn next_try(looking_back: Str, player: Terrain, edit input: io.Reader) -> NextTry? {
+fn next_try(duel: Game, looking_back: Str, player: Terrain, edit input: io.Reader) -> NextTry? {
   // There's another try only when the latest line asked for it, and such a line always gets one.
   claim if succeeds and result is some(next) {
     last command.parse_after_duel returned typed and typed == :again(next)
@@ -193,6 +194,7 @@ fn next_try(looking_back: Str, player: Terrain, edit input: io.Reader) -> NextTr
     match command.parse_after_duel(try input.read_line(), player) {
       some(:again(next)) => return next
       some(:look) => Console.print(looking_back)
+      some(:recap) => Console.print(messages.recap(duel, player))
       some(:help) => Console.print(messages.help)
       some(:quit) => return none
       none => Console.print(messages.not_understood_now)
@@ -209,7 +211,7 @@ fn play_tries(take duel: Game, take player: Terrain) {
     if play called {
       last Game.back_at(_, turn) returned earlier
         and start == earlier
-        and last next_try(_, previous, _) returned some(next)
+        and last next_try(_, _, previous, _) returned some(next)
         and match next {
           :retry(asked) => turn == asked and side == previous
           :swap => turn == 0 and side != previous
@@ -234,7 +236,9 @@ fn play_tries(take duel: Game, take player: Terrain) {
     last play(_, played, _) returned some(_) and side == played
   }
 
-  claim before next_try(_, side, _) { last play(_, played, _) returned some(_) and side == played }
+  claim before next_try(_, _, side, _) {
+    last play(_, played, _) returned some(_) and side == played
+  }
 
   var input = io.stdin(), try_number = 1
   loop {
@@ -243,7 +247,7 @@ fn play_tries(take duel: Game, take player: Terrain) {
     Console.print(messages.verdict(winner, player))
 
     looking_back = messages.looking_back(look_back.rows(duel, player), winner == player, try_number)
-    match next_try(looking_back, player, edit input) {
+    match next_try(duel, looking_back, player, edit input) {
       some(:retry(turn)) => duel = duel.back_at(turn)
       some(:swap) => (duel, player) = (duel.back_at(0), player.other())
       none => return

@@ -64,6 +64,7 @@ table Harmless | line: Str {
   typo         | "probe d"
   two_letters  | "a b"
   look         | "look"
+  recap        | "recap"
   help         | "help"
   retry        | "retry 2"
   swap         | "swap"
@@ -257,6 +258,12 @@ test "a look-back ends with the win, the last chance, or that there was none" wi
 
 type Round = Int where 0 <= it < 4
 
+// Asks for a retry of the player's crop in a round, or for a swap if there's none.
+fn next_try_line(side: Terrain, retried: Round?) -> Line {
+  round = retried else return :swap
+  :retry(2 * round + if side is :sea { 1 } else { 2 })
+}
+
 test "a retry or a swap, and whatever is typed next, gives the model's output" (
   seed: Int,
   side: Terrain,
@@ -265,12 +272,7 @@ test "a retry or a swap, and whatever is typed next, gives the model's output" (
   later: Lines,
 ) with scenarios {
   set_time_limit(120s)
-  again: Line = if retried is some(round) {
-    :retry(2 * round + if side is :sea { 1 } else { 2 })
-  } else {
-    :swap
-  }
-
+  again = next_try_line(side, retried)
   with_tool(() => {
     expect modeled_transcript(seed, side, lines_for(turns) + [again] + later).contains("\nTry 2, ")
   })
@@ -307,6 +309,36 @@ test "the look-back and its prompt appear before the program waits for an answer
     expect becomes_true(1s, () => process.terminal_output().contains("Try 2, from crop 8."))
     process.type_text("quit\n")
     expect process.wait_for_exit(1s) == 0
+  })
+}
+
+test "a recap before and after any line of any try gives the model's output" (
+  seed: Int,
+  side: Terrain,
+  turns: [PlayedTurn; 4],
+  retried: Round?,
+  later: PlayedTurn,
+) with scenarios {
+  set_time_limit(120s)
+  lines = lines_for(turns) + [next_try_line(side, retried)] + lines_for([later])
+  with_tool(() => {
+    output = modeled_transcript(seed, side, [:recap] + lines.flat_map(line => [line, :recap]))
+    expect output.count("\nRECAP\n") == lines.size + 1
+  })
+}
+
+test "a recap tells the computer's probes only at the finish, and hides them again in a retry"
+    with scenarios {
+  with_tool(() => {
+    output = transcript("--seed 5", ["a", "b", "c", "recap", "a", "recap", "retry 8", "recap"])
+    expect lines_starting(output, ["Crop 5:", "Crop 7:"]) == [
+      "Crop 5: Sea cropped to B.",
+      "Crop 7: Sea cropped to C.",
+      "Crop 5: Sea probed A, then cropped to B.",
+      "Crop 7: Sea probed A and B, then cropped to C.",
+      "Crop 5: Sea cropped to B.",
+      "Crop 7: Sea cropped to C.",
+    ]
   })
 }
 

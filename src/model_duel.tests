@@ -8,7 +8,17 @@ import ./plane { Terrain }
 import ./sight { Probe, Sight }
 
 pub type CropNumber = Int where 1 <= it <= 8
-pub type Line = crop(Choice) | probe(Choice) | retry(CropNumber) | swap | look | help | typo | quit
+
+pub type Line =
+  | crop(Choice)
+  | probe(Choice)
+  | retry(CropNumber)
+  | swap
+  | look
+  | recap
+  | help
+  | typo
+  | quit
 
 pub fn Line.text(self) -> Text {
   match self {
@@ -17,6 +27,7 @@ pub fn Line.text(self) -> Text {
     :retry(crop) => "retry {crop}"
     :swap => "swap"
     :look => "look"
+    :recap => "recap"
     :help => "help"
     :typo => "probe d"
     :quit => "quit"
@@ -30,6 +41,8 @@ type Duel {
   probed: List<Choice> = [],       // on this turn
   printed: Text = "",
   descent: Text = "",
+  recap_so_far: Text = "",  // without the computer's probes
+  recap_at_finish: Text = "",
 }
 
 const zooms: List<Text> = ["x1", "x3", "x9", "x27", "x81", "x243", "x729", "x2,187"]
@@ -89,6 +102,7 @@ fn Duel.player_choice(edit self, edit lines: List<Line>) -> Choice? {
         if @pay_for(choice) { @show_probe(choice) } else { @say("You have no probes left.") }
       }
       :look => @show_picture()
+      :recap => @say(if @turn == 0 { "\nRECAP\nNo crops yet." } else { "\nRECAP{@recap_so_far}" })
       :help => @say(messages.help)
       :typo | :retry(_) | :swap => @say(messages.not_understood)
       :quit => return none
@@ -130,7 +144,7 @@ fn Duel.computer_choice(edit self) -> Choice {
   }
 }
 
-fn Duel.crop(edit self, choice: Choice) {
+fn Duel.crop(edit self, choice: Choice, player: Terrain) {
   var spending = "", probing = ""
   if not @probed.is_empty() {
     spending = " uses {counted_probes[@probed.size]}, and"
@@ -140,6 +154,10 @@ fn Duel.crop(edit self, choice: Choice) {
   @say("{@side_name()}{spending} crops to {letter(choice)}.")
   @descent.add("\n{zooms[@turn]}: {@side_name()}{probing} cropped to {letter(choice)}.\n")
   @descent.add("{@square.outlined(choice)}\n")
+
+  (start, end) = ("\nCrop {@turn + 1}: {@side_name()}", " cropped to {letter(choice)}.")
+  @recap_so_far.add(if @side() == player { "{start}{probing}{end}" } else { "{start}{end}" })
+  @recap_at_finish.add("{start}{probing}{end}")
   @advance(choice)
 }
 
@@ -195,7 +213,7 @@ fn Duel.play(
     @show_picture()
     choice = if @side() == player { try @player_choice(edit lines) } else { @computer_choice() }
     history.push(Played { start, choice })
-    @crop(choice)
+    @crop(choice, player)
   }
 
   @say("\nTHE DESCENT\n{@descent}\nx6,561: the arrows mark the final point.")
@@ -228,6 +246,7 @@ fn Duel.next_try(
       :retry(crop) if own.has(crop) => return (crop, player)
       :swap => return (1, other_side)
       :look => @say(counts)
+      :recap => @say("\nRECAP{@recap_at_finish}")
       :help => @say(messages.help)
       :quit => return none
       :retry(_) | :crop(_) | :probe(_) | :typo => @say("That isn't a command now.")
