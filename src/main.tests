@@ -358,15 +358,15 @@ test "retry and swap are mistyped lines during a duel, and the help ends with th
     input: "retry 1\nswap\nhelp\nquit\n",
     starts: ["That isn't", "  retry", "  swap", "The duel"],
     lines: [
-      "  retry 3      once the duel is over, play on again from your crop 3",
+      "  retry N      once the duel is over, play on again from your crop N",
       "  swap         once the duel is over, play its opening as the other side",
       "That isn't a command. Try: a, b, c, probe a, look, help or quit.",
       "That isn't a command. Try: a, b, c, probe a, look, help or quit.",
-      "  retry 3      once the duel is over, play on again from your crop 3",
+      "  retry N      once the duel is over, play on again from your crop N",
       "  swap         once the duel is over, play its opening as the other side",
       "The duel is left unfinished.",
     ],
-    digest: "558ca4b05b4f1fbf4ff0dfaad6d1298aa34a055f8041210f317af765b9ab6220",
+    digest: "b7108813d949074f9728335fe36dcf3534d9109018700e02bcfc47f64c7c24e1",
   )
 }
 
@@ -379,7 +379,7 @@ test "a look-back says when there was no way to win" with scenarios {
       "There was no way to win from this opening.",
       "Type retry 1, 3, 5 or 7, or swap, or quit.",
     ],
-    digest: "e0e25615c205d19de07c20bbdd4a98cfa1af0bcae0bd55b65f600a64fca5e205",
+    digest: "12f07326d2cfd09f107900f345ea7ef1eebf248bed8b09566d39a77b7d8adbee",
   )
 }
 
@@ -401,7 +401,7 @@ test "a retry keeps the earlier probes, charges for the rest again, and can win"
       "Crop 4: A 1, B 0, C 5, out of 9 each. You chose C.",
       "You won on try 2.",
     ],
-    digest: "36a89dd91b5333076bc96fc31de7c1a9e4ff05d74023f1214dcf02eb6370bbed",
+    digest: "0aa3046c19be27054797ed49820a437057a128b5fbc3505083b2041541ad2be6",
   )
 }
 
@@ -425,7 +425,7 @@ test "stray lines after a duel change nothing, and a retry can be left unfinishe
       "That isn't a command. Try: a, b, c, probe a, look, help or quit.",
       "The duel is left unfinished.",
     ],
-    digest: "73c6d96de037cad143d5797ee6a84cdef958e93f93ea2908a31392e36dd7f40e",
+    digest: "28d7d20f15442a89830ad3b01e9ab91061b8de87ac3038ad292432a7a93c4fff",
   )
 }
 
@@ -442,6 +442,6 @@ test "a swap plays the same opening as the other side, with three probes each" w
       "Crop 1 of 8, at x1. Sea to choose. Probes: Sea 3, Land 3.",
       "The duel is left unfinished.",
     ],
-    digest: "a50c75f4fc22cea8a94bcc670a57628b45b553e6d021054ef41ba5c5bbb1935c",
+    digest: "d3cc1669f8137ee1398b27109e892f9ff84df327b5660745d90f550871c40779",
   )
 }

@@ -17,9 +17,10 @@ pub const help = """
     a, b or c    crop to that tile
     probe a      probe that tile (or just: p a)
     look         show the picture again
+    recap        list this duel's crops
     help         show these rules again
     quit         leave the duel
-    retry 3      once the duel is over, play on again from your crop 3
+    retry N      once the duel is over, play on again from your crop N
     swap         once the duel is over, play its opening as the other side
   """
 
