@@ -445,3 +445,91 @@ test "a swap plays the same opening as the other side, with three probes each" w
     digest: "d3cc1669f8137ee1398b27109e892f9ff84df327b5660745d90f550871c40779",
   )
 }
+
+test "a recap can be empty, takes nothing after it, and is in the help" with scenarios {
+  check_session(
+    "--side sea --seed 5",
+    input: "recap\nrecap 1\nb\n RECAP \nhelp\nquit\n",
+    starts: ["  recap", "RECAP", "No crops", "That isn't", "Crop 1:", "Crop 2:"],
+    lines: [
+      "  recap        list this duel's crops",
+      "RECAP",
+      "No crops yet.",
+      "That isn't a command. Try: a, b, c, probe a, look, help or quit.",
+      "RECAP",
+      "Crop 1: Sea cropped to B.",
+      "Crop 2: Land cropped to C.",
+      "  recap        list this duel's crops",
+    ],
+    digest: "16e040c67cb7e1b974be540755270073f57c3c49cb56b00cdabb731c722445ad",
+  )
+}
+
+test "a recap names the player's probes in order, but not those of this turn" with scenarios {
+  check_session(
+    "--side land --seed 1",
+    input: "p b\nrecap\na\nrecap\np c\np a\np c\nb\nrecap\np a\n",
+    starts: ["RECAP", "Crop 1:", "Crop 2:", "Crop 4:", "Crop 6:"],
+    lines: [
+      "RECAP",
+      "Crop 1: Sea cropped to A.",
+      "RECAP",
+      "Crop 1: Sea cropped to A.",
+      "Crop 2: Land probed B, then cropped to A.",
+      "RECAP",
+      "Crop 1: Sea cropped to A.",
+      "Crop 2: Land probed B, then cropped to A.",
+      "Crop 4: Land probed C and A, then cropped to B.",
+    ],
+    digest: "d7971986cc338024b62881c8c6f4c0582beb5dcdb03eda0965c351d9c27856db",
+  )
+}
+
+test "a recap after a duel names both sides' probes" with scenarios {
+  check_session(
+    "--side land --seed 10",
+    input: "p a\na\np b\nb\np c\nc\na\nRecap\nrecap 2\nquit\n",
+    starts: ["RECAP", "Crop 6: Land", "Crop 7:", "Crop 8: Land", "That isn't"],
+    lines: [
+      "RECAP",
+      "Crop 6: Land probed C, then cropped to C.",
+      "Crop 7: Sea probed A, then cropped to A.",
+      "Crop 8: Land cropped to A.",
+      "That isn't a command now.",
+    ],
+    digest: "f65e192882d16631e81d6104ac3b245b8d67735dcbf6eb03dad11abf3fbba3f7",
+  )
+}
+
+test "a recap after a retry lists just the crops that stand" with scenarios {
+  check_session(
+    "--side land --seed 10",
+    input: "p a\na\np b\nb\np c\nc\na\nretry 4\nrecap\nquit\n",
+    starts: ["Try", "RECAP", "Crop 1:", "Crop 2: Land", "Crop 3:", "Crop 4: Land"],
+    lines: [
+      "Try 2, from crop 4. You are Land.",
+      "RECAP",
+      "Crop 1: Sea cropped to A.",
+      "Crop 2: Land probed A, then cropped to A.",
+      "Crop 3: Sea cropped to A.",
+    ],
+    digest: "fd1800e7979857b910f705375ec3b4117cb116d4e4f9fdebf70be6ff59a6d629",
+  )
+}
+
+test "a recap after a swap starts afresh" with scenarios {
+  check_session(
+    "--side land --seed 1",
+    input: "a\nb\nc\na\nswap\nrecap\np c\nc\nrecap\n",
+    starts: ["Try", "RECAP", "No crops", "Crop 1:", "Crop 2: Land", "Crop 3:"],
+    lines: [
+      "Try 2, from crop 1. You are Sea.",
+      "RECAP",
+      "No crops yet.",
+      "RECAP",
+      "Crop 1: Sea probed C, then cropped to C.",
+      "Crop 2: Land cropped to A.",
+    ],
+    digest: "b6311809f45b3f943daf968e2c680fbd7bf6500464c36cf6c768f4a4fa55e325",
+  )
+}

@@ -31,6 +31,12 @@ timeout 20 "$PROGRAM" --side sea --seed 45 < moves > out
 test "$(grep -c '^LOOKING BACK' out)" = 20
 grep -q '^Try 20, from crop 7. You are Sea.$' out
 
+# Recaps are free, however many there are, during a duel and after it.
+{ printf 'a\nb\nc\n'; yes recap | head -n 10000; echo a; yes recap | head -n 10000; } > moves
+timeout 20 "$PROGRAM" --seed 5 < moves > out
+test "$(grep -c '^Crop 7: Sea cropped to C.$' out)" = 10000
+test "$(grep -c '^Crop 7: Sea probed A and B, then cropped to C.$' out)" = 10000
+
 # Input that can't be read, here a folder, is reported and exits with 1.
 status=0
 "$PROGRAM" < . > out 2> err || status=$?
