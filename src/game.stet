@@ -153,8 +153,15 @@ pub fn Game.probed_on(self, turn: Int) -> List<Choice> {
 // Returns the tiles that a side knows were probed on a turn. Until the duel is over, it knows only
 // of its own probes.
 pub fn Game.probes_known_to(self, side: Terrain, turn: Int) -> List<Choice> {
+  claim every choice: Choice {
+    result.has(choice) == @purchases.any(
+      paid => paid.turn == turn and paid.choice == choice and (paid.side == side or @is_over())
+    )
+  }
+
   if @is_over() { return @probed_on(turn) }
-  @purchases.filter(paid => paid.side == side and paid.turn == turn).map(paid => paid.choice)
+  own = @purchases.filter(paid => paid.side == side)
+  own.filter(paid => paid.turn == turn).map(paid => paid.choice)
 }
 
 // Returns the duel as it stood at the start of a turn, but only once it's over.
@@ -279,6 +286,13 @@ pub proof fn probes_are_private(one_game: Game, other_game: Game) {
   prove every choice: Choice {
     other_game.has_paid_for(choice) == own.has(Purchase { side, turn: one_game.turns.size, choice })
   }
+}
+
+// Says that two duels differ at most in what the other side has probed.
+pub spec fn Game.is_same_for(self, side: Terrain, other: Game) -> Bool {
+  @turns == other.turns
+    and @purchases.filter(paid => paid.side == side)
+      == other.purchases.filter(paid => paid.side == side)
 }
 
 // A probe foretells the next picture. Its center is the verdict if that crop is the last, and

@@ -24,6 +24,10 @@ Options is cli.Cli { side as "--side", seed as "--seed N" }
 claim never uses Game.buy_probe except [computer_choice, player_choice]
 claim never uses Game.crop except [play_turn, look_back.rows]
 
+// During a duel, only a recap asks which tiles were probed, and only at the player's prompts.
+claim never uses Game.probes_known_to except [messages.recap]
+claim never uses messages.recap except [player_choice, next_try]
+
 // Plays up to the crop, and returns it, or none if the player leaves.
 fn player_choice(edit duel: Game, edit input: io.Reader) -> Choice? {
   claim duel.view == old duel.view and duel.turns == old duel.turns
@@ -36,6 +40,14 @@ fn player_choice(edit duel: Game, edit input: io.Reader) -> Choice? {
 
   claim if succeeds and result is some(choice) {
     last command.parse returned typed and typed == :act(:crop(choice))
+  }
+
+  // Only a probe changes the duel, so a recap can't.
+  claim if Game.buy_probe never called { duel == old duel }
+
+  // A recap is of this duel's crops, as the player whose turn it is knows them.
+  claim before messages.recap(recapped, side) {
+    recapped.turns == old duel.turns and side == old duel.mover()
   }
 
   // A line that asks for a crop always ends the turn.
@@ -101,6 +113,9 @@ fn play_turn(edit duel: Game, player: Terrain, edit input: io.Reader) -> Bool {
       last computer_choice returned chosen and chosen == choice
     }
   }
+
+  // The player is never asked on the computer's turn, where a recap would name its probes.
+  claim before player_choice(asked, _) { asked.mover() == player }
 
   // Whatever the player probes, it leads to the position that a look-back takes it to.
   claim if succeeds and result {
@@ -182,6 +197,8 @@ fn next_try(duel: Game, looking_back: Str, player: Terrain, edit input: io.Reade
     side == player and last io.Reader.read_line returned some(typed) and typed == line
   }
 
+  claim before messages.recap(recapped, side) { recapped == duel and side == player }
+
   // A mistyped line doesn't end the program.
   claim if fails { io.Reader.read_line failed _ }
   claim if succeeds and result is none {
@@ -226,8 +243,12 @@ fn play_tries(take duel: Game, take player: Terrain) {
   claim if succeeds { last play returned none or last next_try returned none }
   claim if fails { play failed _ or next_try failed _ }
 
-  // What's looked back on and taken back is the duel whose descent was just told, from the side
-  // that played it.
+  // What's looked back on, recapped and taken back is the duel whose descent was just told, from
+  // the side that played it.
+  claim before next_try(finished, _, _, _) {
+    last messages.descent(told) returned _ and told == finished
+  }
+
   claim before Game.back_at(finished, _) {
     last messages.descent(told) returned _ and told == finished
   }

@@ -91,12 +91,29 @@ fn turn_played(turn: Turn, probed: [Choice]) -> Text {
 // Lists the crops so far, with just the probes that the player may know of.
 pub fn recap(duel: Game, player: Terrain) -> Text {
   if duel.turns.is_empty() { return "\nRECAP\nNo crops yet." }
-  lines = List.filled_by(duel.turns.size, index => recap_line(duel, player, index))
-  "\nRECAP\n{lines.join("\n")}"
+  "\nRECAP\n{recap_lines(duel, player).join("\n")}"
+}
+
+fn recap_lines(duel: Game, player: Terrain) -> List<Text> {
+  // There's a line for each crop, in order, with the side and letter that were played.
+  claim result.size == duel.turns.size
+  claim every index, turn in duel.turns {
+    result[index].starts_with("Crop {index + 1}: {turn.side.title}")
+      and result[index].ends_with(" cropped to {turn.choice.letter}.")
+  }
+
+  List.filled_by(duel.turns.size, index => recap_line(duel, player, index))
 }
 
 fn recap_line(duel: Game, player: Terrain, index: Int) -> Text {
   "Crop {index + 1}: {turn_played(duel.turns[index], duel.probes_known_to(player, index))}"
+}
+
+// Until the duel is over, what the other side has probed makes no difference to a recap.
+pub proof fn recap_hides_probes(one_duel: Game, other_duel: Game, player: Terrain) {
+  require not one_duel.is_over() and one_duel.is_same_for(player, other_duel)
+
+  claim recap(one_duel, player) == recap(other_duel, player)
 }
 
 // The descent's pictures have five times the coarse picture's cells, and fit in 80 columns.
