@@ -25,6 +25,14 @@ sharper detail.
 
 Type `a`, `b` or `c` to crop, or `probe a` to look first. There are also `look`, `help` and `quit`.
 
+`recap` lists the duel's crops so far, on your turn or after the duel. It names the tiles that you
+probed, but those that the computer probed only once the duel is over.
+
+    RECAP
+    Crop 1: Sea cropped to A.
+    Crop 2: Land probed B, then cropped to A.
+    Crop 3: Sea cropped to A.
+
 The computer estimates each tile's chance of winning, and probes where the answer is likeliest to
 change its choice. It keeps two probes for its last turn, and spends the third only on a close call.
 Against itself, it wins nearly two duels in three as Land, so Sea is the harder side to play.
@@ -70,7 +78,7 @@ Probes
   refused while you have a probe left.
 - The computer's turn prints just two things: the public picture, and a line that's made from its
   side, its count of probes and its crop. The public picture doesn't depend on which tiles were
-  probed, and nothing asks for the list of those until the duel is over.
+  probed. Until the duel is over, only a recap asks for a list of those, and it gets just yours.
 
 Moves
 - Each of the computer's probes and crops is chosen from what it's handed, with no use of the land
@@ -79,6 +87,13 @@ Moves
 - Each line that you type is read whole. You probe or crop only when your latest line is read as
   that very move, and a crop that you ask for ends your turn. Any other line costs nothing, and only
   quitting, or the input's ending or failing, takes you out of the duel.
+
+Recaps
+- The lines that are made for a recap are one for each recorded crop, in order. Each begins with the
+  crop's number and side, and ends with the letter that was played. They're of the duel in play, or
+  of the one just finished.
+- Until the duel is over, a recap's text is the same whichever tiles the computer has probed.
+- A recap costs neither a turn nor a probe. Until you crop, only a probe changes the duel.
 
 Looking back, and trying again
 - A look-back has a row for each of your four crops, with the letter that you chose. Each count is
@@ -104,10 +119,11 @@ would stop the program with a panic.
 
 ## What's only tested
 - All that's printed, including the headings, a probe's picture, the descent, the look-back's last
-  line and the number of the try. Whole duels, retries and swaps, with generated seeds and input,
-  are compared character for character with a plain model (src/model.tests and
+  line and the number of the try. Whole duels, recaps, retries and swaps, with generated seeds and
+  input, are compared character for character with a plain model (src/model.tests and
   src/model_duel.tests). The model takes the opening, the help and error texts, and the computer's
   judgment from the program, so it doesn't check those.
+- That `recap` prints its lines under their heading, and how each line names its probes.
 - That a look-back takes under a second.
 - That each probe you ask for is charged to the duel in play, and then shown.
 - That every line that's printed fits in 80 columns.
