@@ -69,16 +69,17 @@ The duel
 
 Probes
 - On every turn, a probe's picture, its center and what's under its letters are the land test of
-  those points. They match the next picture, and on the last two turns they match the verdict.
-- In each duel, nobody gets more than three probes, or pays twice for one. A new one costs its buyer
-  one, and a repeat or a refusal costs nothing.
+  those points. If you crop to that tile, its picture is the next one. On crop 7, what's under a
+  letter is the verdict if that letter is chosen last. On crop 8, the center is the verdict.
+- In each duel, nobody is charged for more than three probes, or twice for the same one. A new one
+  costs its buyer one, and a repeat or a refusal costs nothing.
 - What the game hands a player on their turn is the public picture, their own count of probes, and
   just the probes that they paid for on that turn. The other side's probes make no difference to it.
 - The findings that are drawn for you are those of the tile that you paid for, and you're never
   refused while you have a probe left.
 - The computer's turn prints just two things: the public picture, and a line that's made from its
-  side, its count of probes and its crop. The public picture doesn't depend on which tiles were
-  probed. Until the duel is over, only a recap asks for a list of those, and it gets just yours.
+  side, how many probes it used and its crop. Neither is made from which tiles it probed.
+- Until the duel is over, only a recap can list probed tiles, and it's given just yours.
 
 Moves
 - Each of the computer's probes and crops is chosen from what it's handed, with no use of the land
@@ -89,11 +90,11 @@ Moves
   quitting, or the input's ending or failing, takes you out of the duel.
 
 Recaps
-- The lines that are made for a recap are one for each recorded crop, in order. Each begins with the
-  crop's number and side, and ends with the letter that was played. They're of the duel in play, or
-  of the one just finished.
+- A recap has a line for each of the duel's crops, in order. Each begins with the crop's number and
+  side, and ends with the letter that was played.
 - Until the duel is over, a recap's text is the same whichever tiles the computer has probed.
-- A recap costs neither a turn nor a probe. Until you crop, only a probe changes the duel.
+- A recap costs neither a turn nor a probe, and leaves the picture and the crops as they were. On a
+  turn when you don't probe, it changes nothing at all.
 
 Looking back, and trying again
 - A look-back has a row for each of your four crops, with the letter that you chose. Each count is
@@ -104,13 +105,18 @@ Looking back, and trying again
   your side. All that's proved of a duel holds for them too, so the probes that stand count toward
   the three, and the computer is handed nothing else from a look-back or an earlier try.
 - Nothing is looked back on or taken back until the duel is over.
-- There's another try just when your latest line is read as a retry or a swap. At that prompt too,
+- Another try starts exactly when your latest line is read as a retry or a swap. At that prompt too,
   each line is read whole, and only quitting, or the input's ending or failing, takes you out.
 
-The proofs stop short of the screen. They cover the cells, the findings, the winner and the counts
-that the game works out, but not how those are drawn or announced, or what a line's words mean. They
-also say nothing of a run that panics: only the land test and the cropping and sampling of views are
-proved not to.
+The proofs have these gaps:
+- They stop short of the screen. They cover the cells, findings, winner, counts and recap lines that
+  the game works out, but not how those are printed, or what the words that you type mean.
+- That your own probes are charged, and stay charged, is only tested. So your limit of three, and a
+  recap's changing nothing after you've probed on that turn, rest partly on tests.
+- After a duel, the recap, the look-back and a retry are proved to be of the duel that the descent
+  showed. That this is the one you just played is only tested.
+- They say nothing of a run that panics. Only the land test and the cropping and sampling of views
+  are proved not to.
 
 ## What's checked as it runs
 No crop or probe is made after the eighth crop, a retry goes back to one of the eight, and the
@@ -125,7 +131,7 @@ would stop the program with a panic.
   judgment from the program, so it doesn't check those.
 - That `recap` prints its lines under their heading, and how each line names its probes.
 - That a look-back takes under a second.
-- That each probe you ask for is charged to the duel in play, and then shown.
+- That each probe you ask for is shown.
 - That every line that's printed fits in 80 columns.
 - Which lines are read as which commands, so that only your own crops can be retried, and the
   options, the seed and the exit codes.
