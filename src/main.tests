@@ -533,3 +533,63 @@ test "a recap after a swap starts afresh" with scenarios {
     digest: "b6311809f45b3f943daf968e2c680fbd7bf6500464c36cf6c768f4a4fa55e325",
   )
 }
+
+test "neither the computer's crop nor a heading says how many probes it has used" with scenarios {
+  check_session(
+    "--side land --seed 1",
+    input: "a\nc\na\nlook\nrecap\nquit\n",
+    starts: ["Crop 7", "Crop 8", "Sea crops", "Sea uses"],
+    lines: [
+      "Sea crops to A.",
+      "Sea crops to A.",
+      "Sea crops to A.",
+      "Crop 7 of 8, at x729. Sea to choose.",
+      "Sea crops to A.",
+      "Crop 8 of 8, at x2,187. Land to choose.",
+      "Crop 8 of 8, at x2,187. Land to choose.",
+      "Crop 7: Sea cropped to A.",
+    ],
+    digest: "3416ab590ac606ab74257ec26e1536a7d7f06a3a3f287cb23408016266487546",
+  )
+}
+
+test "the computer's crop agrees with a recap, until the finish tells its probes" with scenarios {
+  check_session(
+    "--side land --seed 5",
+    input: "a\nb\nc\nrecap\na\nrecap\nretry 8\nrecap\nquit\n",
+    starts: ["Sea crops", "Sea uses", "Crop 7:", "x729:", "Try"],
+    lines: [
+      "Sea crops to C.",
+      "Sea crops to A.",
+      "Sea crops to B.",
+      "Sea crops to C.",
+      "Crop 7: Sea cropped to C.",
+      "x729: Sea probed A and B, then cropped to C.",
+      "Crop 7: Sea probed A and B, then cropped to C.",
+      "Try 2, from crop 8. You are Land.",
+      "Crop 7: Sea cropped to C.",
+    ],
+    digest: "bb673fdceff887fc0a430cfc93fa159771ecfb3b53cc3e5c6637ecca46fb4c9a",
+  )
+}
+
+test "only the player's crops count their probes, even if the computer crops last" with scenarios {
+  check_session(
+    "--side sea --seed 5",
+    input: "p b\na\nb\np c\np a\nc\na\nretry 5\nrecap\nlook\na\n",
+    starts: ["Sea uses", "Land crops", "Land uses", "x27:", "x2,187:", "Try"],
+    lines: [
+      "Sea uses 1 probe, and crops to A.",
+      "Land crops to A.",
+      "Land crops to C.",
+      "Sea uses 2 probes, and crops to C.",
+      "Land crops to B.",
+      "Land crops to A.",
+      "x27: Land probed B, then cropped to C.",
+      "x2,187: Land probed A, then cropped to A.",
+      "Try 2, from crop 5. You are Sea.",
+      "Land crops to B.",
+    ],
+    digest: "4c9b38432c299a8545d75d27dc597516a1c945614056685bbcda02060e684bd9",
+  )
+}
