@@ -28,6 +28,9 @@ claim never uses Game.crop except [play_turn, look_back.rows]
 claim never uses Game.probes_known_to except [messages.recap]
 claim never uses messages.recap except [player_choice, next_try]
 
+// Nothing that's printed between turns can count probes.
+claim never uses Game.probes_left except [play_turn, look_back.rows]
+
 // Plays up to the crop, and returns it, or none if the player leaves.
 fn player_choice(edit duel: Game, edit input: io.Reader) -> Choice? {
   claim duel.view == old duel.view and duel.turns == old duel.turns
@@ -49,6 +52,9 @@ fn player_choice(edit duel: Game, edit input: io.Reader) -> Choice? {
   claim before messages.recap(recapped, side) {
     recapped.turns == old duel.turns and side == old duel.mover()
   }
+
+  // Nothing that's shown here can be made from the computer's count of probes.
+  claim before Game.probes_left(_, side) { side == old duel.mover() }
 
   // A line that asks for a crop always ends the turn.
   claim before io.Reader.read_line(_, _) { not last command.parse returned some(:act(:crop(_))) }
@@ -130,14 +136,24 @@ fn play_turn(edit duel: Game, player: Terrain, edit input: io.Reader) -> Bool {
   claim if succeeds and not result { last player_choice returned none }
   claim if fails { player_choice failed _ }
 
-  // All that the computer's turn shows is the public picture, a count of probes and the crop.
+  // All that the computer's turn shows is the public picture, its side and its letter.
   claim if old duel.mover() != player {
     lines = Console.print.calls
-    used = (old duel).probes_left(old duel.mover()) - duel.probes_left(old duel.mover())
     lines.size == 2
       and lines[0].args.t == messages.public_picture(old duel)
       and duel.turns.last() is some(turn)
-      and lines[1].args.t == messages.crop_made(turn.side, used, turn.choice)
+      and lines[1].args.t == "{turn.side.title} crops to {turn.choice.letter}."
+  }
+
+  // Nor does the player's turn show anything that the computer's probes could change.
+  claim before Console.print(text) {
+    text == messages.public_picture(old duel)
+      or text == messages.help
+      or text == messages.not_understood
+      or (last probe_for_player returned shown and text == shown)
+      or (last messages.recap returned shown and text == shown)
+      or (last messages.prompt returned shown and text == shown)
+      or (last messages.crop_made returned shown and text == shown)
   }
 
   claim never uses Stdout except [Console.print]

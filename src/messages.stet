@@ -51,10 +51,9 @@ pub fn public_picture(duel: Game) -> Text {
     """
 }
 
-// The public picture tells how many probes are left, but nothing of where the others were spent.
+// What either side has probed makes no difference to the public picture or its heading.
 pub proof fn public_picture_hides_probes(one_duel: Game, other_duel: Game) {
   require one_duel.view == other_duel.view and one_duel.turns == other_duel.turns
-  require every side: Terrain { one_duel.probes_left(side) == other_duel.probes_left(side) }
 
   claim public_picture(one_duel) == public_picture(other_duel)
 }

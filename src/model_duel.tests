@@ -55,9 +55,7 @@ fn Duel.say(edit self, line: Str) { @printed.add("{line}\n") }
 fn letter(choice: Choice) -> Text { choice.name.upper_ascii() }
 
 fn Duel.show_picture(edit self) {
-  [sea, land] = @probes_left
-  place = "Crop {@turn + 1} of 8, at {zooms[@turn]}."
-  @say("\n{place} {@side_name()} to choose. Probes: Sea {sea}, Land {land}.")
+  @say("\nCrop {@turn + 1} of 8, at {zooms[@turn]}. {@side_name()} to choose.")
   @say(@square.lettered())
 }
 
@@ -147,7 +145,7 @@ fn Duel.computer_choice(edit self) -> Choice {
 fn Duel.crop(edit self, choice: Choice, player: Terrain) {
   var spending = "", probing = ""
   if not @probed.is_empty() {
-    spending = " uses {counted_probes[@probed.size]}, and"
+    if @side() == player { spending = " uses {counted_probes[@probed.size]}, and" }
     probing = " probed {@probed.map(letter).join(" and ")}, then"
   }
 
