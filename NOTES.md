@@ -1,17 +1,16 @@
 # Notes
 
 ## Open questions about the spec
-- Should a recap name the computer's probes while the duel is still on? The ticket words each line
-  as in the descent, which names them, but SPEC.md and rule 5 keep probes private, and none of the
-  ticket's cases has such a line. So it doesn't: until the duel is over, the computer's line reads
-  "Crop 7: Sea cropped to A.", whether or not it probed.
+None.
 
 ## Rules that must always hold
 1. Every crop lies wholly inside the previous one.
 2. A probe never lies: the same whole-number test decides a point for probes and for the verdict.
 3. The computer chooses from the public picture and the probes it has paid for.
 4. Nobody gets more probes than their allowance in a duel, or pays twice in it for the same one.
-5. What I probe stays private until the duel is over, and so does what the computer probes.
+5. What I probe stays private until the duel is over. Until then, nothing that's printed depends on
+   the computer's probes, except through the letters that it crops to: not which tiles, how many, or
+   what they found.
 6. We take turns, and the side that the final point lies on wins.
 7. A mistyped line costs me neither a turn nor a probe.
 8. The look-back never lies: each count is exactly how many of those ways win if I retry there and
@@ -35,8 +34,11 @@
 - A probe shows the picture that the crop would give, the terrain at its center, and the terrain
   under each of its letters. On the last turn it points at the final point instead.
 - A turn may have several probes. Repeating one on the same turn is free.
-- How many probes each side has left is public. Which tiles were probed is told at the finish, and
-  until then a recap names only mine.
+- My prompt says how many probes I have left, or offers none once they're gone, and the line for my
+  crop says how many I used on that turn. A picture's heading gives no counts, and the line for the
+  computer's crop never mentions probes, even on crop 8.
+- The descent, and a recap after the duel, name both sides' probes. Until then, a recap names only
+  mine.
 - Without `--seed`, the opening is random, and its seed is printed. The computer uses no chance.
 - Shading compares a sea cell with the others in its picture, so it differs between pictures.
 - Every verdict is followed, within a second, by a look-back at all four of my crops. It counts each

@@ -24,6 +24,8 @@ sharper detail.
     tmp/main --side sea --seed 5   # play Sea, who crops first, from a repeatable opening
 
 Type `a`, `b` or `c` to crop, or `probe a` to look first. There are also `look`, `help` and `quit`.
+The prompt counts your own probes. Until the duel is over, you aren't told how many the computer has
+used.
 
 `recap` lists the duel's crops so far, on your turn or after the duel. It names the tiles that you
 probed, but those that the computer probed only once the duel is over.
@@ -77,8 +79,11 @@ Probes
   just the probes that they paid for on that turn. The other side's probes make no difference to it.
 - The findings that are drawn for you are those of the tile that you paid for, and you're never
   refused while you have a probe left.
-- The computer's turn prints just two things: the public picture, and a line that's made from its
-  side, how many probes it used and its crop. Neither is made from which tiles it probed.
+- The public picture and its heading are the same whatever either side has probed.
+- The computer's turn prints just two things: the public picture, and a line such as "Sea crops to
+  A.", with nothing but its side and its letter.
+- Your turn prints just the public picture, your prompt, what your probes found, a recap, fixed texts
+  and your crop. Nothing is printed between turns.
 - Until the duel is over, only a recap can list probed tiles, and it's given just yours.
 
 Moves
@@ -92,7 +97,8 @@ Moves
 Recaps
 - A recap has a line for each of the duel's crops, in order. Each begins with the crop's number and
   side, and ends with the letter that was played.
-- Until the duel is over, a recap's text is the same whichever tiles the computer has probed.
+- Until the duel is over, a recap's text is the same however many tiles the computer has probed,
+  and whichever they were.
 - A recap costs neither a turn nor a probe, and leaves the picture and the crops as they were. On a
   turn when you don't probe, it changes nothing at all.
 

@@ -7,6 +7,7 @@ import ./position { position_of }
 // Plays up to the crop, and returns it. It can use no port, so it can't give a probe away.
 pub fn computer_choice(edit duel: Game) -> Choice uses nothing {
   claim duel.view == old duel.view and duel.turns == old duel.turns
+  claim duel.probes_left(duel.mover().other()) == (old duel).probes_left(duel.mover().other())
 
   // Each probe and the crop are what the computer chose from its own sight of the duel.
   claim before Game.buy_probe(buyer, choice) {

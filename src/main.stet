@@ -160,7 +160,9 @@ fn play_turn(edit duel: Game, player: Terrain, edit input: io.Reader) -> Bool {
 
   Console.print(messages.public_picture(duel))
   side = duel.mover()
-  probes_before = duel.probes_left(side)
+
+  // The computer's count could give away what it found, so only the player's probes are counted.
+  probes_before = duel.probes_left(player)
   choice = if side == player {
     player_choice(edit duel, edit input) else return false
   } else {
@@ -168,7 +170,7 @@ fn play_turn(edit duel: Game, player: Terrain, edit input: io.Reader) -> Bool {
   }
 
   duel.crop(choice)
-  Console.print(messages.crop_made(side, probes_before - duel.probes_left(side), choice))
+  Console.print(messages.crop_made(side, probes_before - duel.probes_left(player), choice))
   true
 }
 

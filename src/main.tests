@@ -33,9 +33,9 @@ test "a whole duel, which the player's probes win" with scenarios {
       "Land crops to A.",
       "Sea crops to A.",
       "Land crops to B.",
-      "Sea uses 1 probe, and crops to B.",
+      "Sea crops to B.",
       "Land uses 1 probe, and crops to C.",
-      "Sea uses 2 probes, and crops to C.",
+      "Sea crops to C.",
       "Land uses 2 probes, and crops to B.",
     ]
     expect lines_starting(output, ["Its", "Under", "If you crop", "You have no", "The final"]) == [
@@ -84,10 +84,16 @@ test "a stray line costs neither a turn nor a probe" (stray: Harmless, side: Ter
 
 test "the player's probes don't change how the computer plays" (side: Terrain) with scenarios {
   with_tool(() => {
-    theirs = if side is :land { ["Sea crops", "Sea uses"] } else { ["Land crops", "Land uses"] }
+    // These are the computer's crops, and its lines in the descent, which name its probes.
+    theirs = if side is :land {
+      ["Sea crops", "x1:", "x9:", "x81:", "x729:"]
+    } else {
+      ["Land crops", "x3:", "x27:", "x243:", "x2,187:"]
+    }
+
     blind = transcript("--seed 3 --side {side}", ["a", "b", "c", "a"])
     probing = transcript("--seed 3 --side {side}", ["a", "b", "p a", "p c", "c", "p a", "a"])
-    expect lines_starting(blind, theirs).size == 4
+    expect lines_starting(blind, theirs).size == 8
     expect lines_starting(probing, theirs) == lines_starting(blind, theirs)
   })
 }
@@ -194,14 +200,14 @@ test "the computer's probes stay off the screen until the finish, on either side
   (side, rival) = each((Terrain.land, "Sea"), (Terrain.sea, "Land"))
   with_tool(() => {
     output = modeled_transcript(5, side, [:crop(:a), :crop(:b), :crop(:c), :crop(:a)])
-    expect output.contains("{rival} uses") and output.contains("{rival} probed")
+    expect not output.contains("{rival} uses") and output.contains("{rival} probed")
   })
 }
 
 test "leaving before the last crop tells nothing of the computer's probes" with scenarios {
   with_tool(() => {
     output = modeled_transcript(5, :land, [:crop(:a), :crop(:b), :crop(:c), :look, :quit])
-    expect output.contains("Sea uses") and not output.contains("probed")
+    expect not output.contains("Sea uses") and not output.contains("probed")
   })
 }
 
@@ -366,7 +372,7 @@ test "retry and swap are mistyped lines during a duel, and the help ends with th
       "  swap         once the duel is over, play its opening as the other side",
       "The duel is left unfinished.",
     ],
-    digest: "b7108813d949074f9728335fe36dcf3534d9109018700e02bcfc47f64c7c24e1",
+    digest: "53a812dd789576ea8db861041cd9c16357e29a8957a1fbc839b9d8127dd1ddd8",
   )
 }
 
@@ -379,7 +385,7 @@ test "a look-back says when there was no way to win" with scenarios {
       "There was no way to win from this opening.",
       "Type retry 1, 3, 5 or 7, or swap, or quit.",
     ],
-    digest: "12f07326d2cfd09f107900f345ea7ef1eebf248bed8b09566d39a77b7d8adbee",
+    digest: "f57c63f388153f322633fd75b23111f84ff2f7888b85792b077482582e851b5a",
   )
 }
 
@@ -389,19 +395,19 @@ test "a retry keeps the earlier probes, charges for the rest again, and can win"
     input: "p a\na\np b\nb\np c\nc\na\n RETRY  4 \np b\nc\np a\np c\na\na\nquit\n",
     starts: ["Try", "Crop 4", "x27:", "x243:", "Your last", "You won"],
     lines: [
-      "Crop 4 of 8, at x27. Land to choose. Probes: Sea 3, Land 2.",
+      "Crop 4 of 8, at x27. Land to choose.",
       "x27: Land probed B, then cropped to B.",
       "x243: Land probed C, then cropped to C.",
       "Crop 4: A 1, B 0, C 5, out of 9 each. You chose B.",
       "Your last chance was crop 4.",
       "Try 2, from crop 4. You are Land.",
-      "Crop 4 of 8, at x27. Land to choose. Probes: Sea 3, Land 2.",
+      "Crop 4 of 8, at x27. Land to choose.",
       "x27: Land probed B, then cropped to C.",
       "x243: Land probed A, then cropped to A.",
       "Crop 4: A 1, B 0, C 5, out of 9 each. You chose C.",
       "You won on try 2.",
     ],
-    digest: "0aa3046c19be27054797ed49820a437057a128b5fbc3505083b2041541ad2be6",
+    digest: "8858ca77f3e8e9d68d087d854d5ad35d7b4ee1f80fccfbbbb4b02459b496d38d",
   )
 }
 
@@ -411,7 +417,7 @@ test "stray lines after a duel change nothing, and a retry can be left unfinishe
     input: "p a\na\np b\nb\np c\nc\na\nretry 1\nretry 9\nretry 06\nretry\na\n\nlook\n?\nretry 6\nretry 2\nq\nswap\n",
     starts: ["That isn't", "LOOKING", "Try", "Crop 6 of", "The duel"],
     lines: [
-      "Crop 6 of 8, at x243. Land to choose. Probes: Sea 2, Land 1.",
+      "Crop 6 of 8, at x243. Land to choose.",
       "LOOKING BACK: the ways to beat the computer after each letter",
       "That isn't a command now.",
       "That isn't a command now.",
@@ -421,11 +427,11 @@ test "stray lines after a duel change nothing, and a retry can be left unfinishe
       "That isn't a command now.",
       "LOOKING BACK: the ways to beat the computer after each letter",
       "Try 2, from crop 6. You are Land.",
-      "Crop 6 of 8, at x243. Land to choose. Probes: Sea 2, Land 1.",
+      "Crop 6 of 8, at x243. Land to choose.",
       "That isn't a command. Try: a, b, c, probe a, look, help or quit.",
       "The duel is left unfinished.",
     ],
-    digest: "28d7d20f15442a89830ad3b01e9ab91061b8de87ac3038ad292432a7a93c4fff",
+    digest: "4f3e7b3453ffa573e49bbfb5b3de9a0748d9548164dec8c8af78dc8dde1074f1",
   )
 }
 
@@ -435,14 +441,14 @@ test "a swap plays the same opening as the other side, with three probes each" w
     input: "p a\np b\nb\np a\na\na\na\nSwap\np c\n",
     starts: ["You won", "Try", "Crop 1", "The duel"],
     lines: [
-      "Crop 1 of 8, at x1. Sea to choose. Probes: Sea 3, Land 3.",
+      "Crop 1 of 8, at x1. Sea to choose.",
       "Crop 1: A 2, B 2, C 4, out of 27 each. You chose B.",
       "You won on try 1.",
       "Try 2, from crop 1. You are Land.",
-      "Crop 1 of 8, at x1. Sea to choose. Probes: Sea 3, Land 3.",
+      "Crop 1 of 8, at x1. Sea to choose.",
       "The duel is left unfinished.",
     ],
-    digest: "d3cc1669f8137ee1398b27109e892f9ff84df327b5660745d90f550871c40779",
+    digest: "cf74d57a0fa7615a17ea886ec8ad0a7d70c91f48b6418111cced9ca4ae6246f0",
   )
 }
 
@@ -461,7 +467,7 @@ test "a recap can be empty, takes nothing after it, and is in the help" with sce
       "Crop 2: Land cropped to C.",
       "  recap        list this duel's crops",
     ],
-    digest: "16e040c67cb7e1b974be540755270073f57c3c49cb56b00cdabb731c722445ad",
+    digest: "26ef1cc033ad6bb2db45391378cb6a19c0c10151c21c8005ed721d4bd575bb09",
   )
 }
 
@@ -481,7 +487,7 @@ test "a recap names the player's probes in order, but not those of this turn" wi
       "Crop 2: Land probed B, then cropped to A.",
       "Crop 4: Land probed C and A, then cropped to B.",
     ],
-    digest: "d7971986cc338024b62881c8c6f4c0582beb5dcdb03eda0965c351d9c27856db",
+    digest: "aabab81bc88d492a3fb26c8e05d9e1ef5fc5b112c51ce4aeca6287c598aeb8d0",
   )
 }
 
@@ -497,7 +503,7 @@ test "a recap after a duel names both sides' probes" with scenarios {
       "Crop 8: Land cropped to A.",
       "That isn't a command now.",
     ],
-    digest: "f65e192882d16631e81d6104ac3b245b8d67735dcbf6eb03dad11abf3fbba3f7",
+    digest: "4b49f8ed794a407b5f6a5b2082f4a4af16219a3dc3613eccd8960662c67aab66",
   )
 }
 
@@ -513,7 +519,7 @@ test "a recap after a retry lists just the crops that stand" with scenarios {
       "Crop 2: Land probed A, then cropped to A.",
       "Crop 3: Sea cropped to A.",
     ],
-    digest: "fd1800e7979857b910f705375ec3b4117cb116d4e4f9fdebf70be6ff59a6d629",
+    digest: "39f26f23c15ebb98f9dcbb3189f81647bc5ed18eb6025111d3fa7dc94380cd9b",
   )
 }
 
@@ -530,7 +536,7 @@ test "a recap after a swap starts afresh" with scenarios {
       "Crop 1: Sea probed C, then cropped to C.",
       "Crop 2: Land cropped to A.",
     ],
-    digest: "b6311809f45b3f943daf968e2c680fbd7bf6500464c36cf6c768f4a4fa55e325",
+    digest: "da5447ffcc22dc085bcd0445944facd795d61f9bedad321bf3c25ab098bb4393",
   )
 }
 

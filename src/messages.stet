@@ -43,10 +43,9 @@ fn magnification(crops_made: Int) -> Text { "x{3.pow(crops_made).with_commas()}"
 
 pub fn public_picture(duel: Game) -> Text {
   made = duel.turns.size
-  probes = "Sea {duel.probes_left(:sea)}, Land {duel.probes_left(:land)}"
   """
 
-    Crop {made + 1} of {crops}, at {magnification(made)}. {duel.mover().title} to choose. Probes: {probes}.
+    Crop {made + 1} of {crops}, at {magnification(made)}. {duel.mover().title} to choose.
     {draw.coarse(duel.chart())}
     """
 }
@@ -75,7 +74,7 @@ pub fn findings(choice: Choice, found: Probe, crops_left: Int) -> Text {
   "{heading}\n{draw.coarse(found.chart)}\n{summary}"
 }
 
-// This says how many probes were used, but never where or what they found.
+// This says how many probes the player used, but never where or what they found.
 pub fn crop_made(side: Terrain, probes_used: Int, choice: Choice) -> Text {
   if probes_used == 0 { return "{side.title} crops to {choice.letter}." }
   "{side.title} uses {probes_used.with_noun("probe", "probes")}, and crops to {choice.letter}."

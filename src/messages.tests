@@ -23,18 +23,16 @@ test "the public picture is the coast of the current crop" (
   expect public_picture(duel).ends_with(".\n{square.lettered()}")
 }
 
-test "the heading gives each side its own count of probes" {
+test "the heading gives neither side's count of probes" {
   var duel = Game.new(1)
   duel.buy_probe(:a)
   duel.buy_probe(:b)
   duel.crop(:a)
-  expect public_picture(duel).lines()[1]
-    == "Crop 2 of 8, at x3. Land to choose. Probes: Sea 1, Land 3."
+  expect public_picture(duel).lines()[1] == "Crop 2 of 8, at x3. Land to choose."
 
   duel.buy_probe(:c)
   duel.crop(:a)
-  expect public_picture(duel).lines()[1]
-    == "Crop 3 of 8, at x9. Sea to choose. Probes: Sea 1, Land 2."
+  expect public_picture(duel).lines()[1] == "Crop 3 of 8, at x9. Sea to choose."
 }
 
 fn shown_by_probe(take duel: Game, choice: Choice) -> Text {
