@@ -21,6 +21,8 @@ None.
 11. A recap costs me neither a turn nor a probe, and changes nothing in the duel.
 12. A recap lists just the crops that led to where this duel stands, in order, each with the side and
     letter that were played.
+13. My prompt always gives my true count: three, less the probes that I've paid for in this duel,
+    counting those that stand after a retry. No recap, `look` or mistyped line gives one back.
 
 ## Other rules
 - One person plays the computer. Land always crops last, and keeps the edge that this gives it.

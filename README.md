@@ -75,6 +75,10 @@ Probes
   letter is the verdict if that letter is chosen last. On crop 8, the center is the verdict.
 - In each duel, nobody is charged for more than three probes, or twice for the same one. A new one
   costs its buyer one, and a repeat or a refusal costs nothing.
+- The count that your prompt is made from is always three, less the probes that you've paid for in
+  this duel, counting those that stand after a retry. Nothing else that you type changes it, and nor
+  does the computer's turn. The count in the line for your crop is how many you paid for on that
+  turn.
 - What the game hands a player on their turn is the public picture, their own count of probes, and
   just the probes that they paid for on that turn. The other side's probes make no difference to it.
 - The findings that are drawn for you are those of the tile that you paid for, and you're never
@@ -110,17 +114,14 @@ Looking back, and trying again
 - A retry keeps just the crops and probes from before its turn, and a swap keeps none and changes
   your side. All that's proved of a duel holds for them too, so the probes that stand count toward
   the three, and the computer is handed nothing else from a look-back or an earlier try.
-- Nothing is looked back on or taken back until the duel is over.
+- Nothing is looked back on or taken back until the duel is over. Then the descent, a recap, the
+  look-back and a retry are all of the duel that you just played.
 - Another try starts exactly when your latest line is read as a retry or a swap. At that prompt too,
   each line is read whole, and only quitting, or the input's ending or failing, takes you out.
 
 The proofs have these gaps:
 - They stop short of the screen. They cover the cells, findings, winner, counts and recap lines that
   the game works out, but not how those are printed, or what the words that you type mean.
-- That your own probes are charged, and stay charged, is only tested. So your limit of three, and a
-  recap's changing nothing after you've probed on that turn, rest partly on tests.
-- After a duel, the recap, the look-back and a retry are proved to be of the duel that the descent
-  showed. That this is the one you just played is only tested.
 - They say nothing of a run that panics. Only the land test and the cropping and sampling of views
   are proved not to.
 

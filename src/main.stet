@@ -31,10 +31,23 @@ claim never uses messages.recap except [player_choice, next_try]
 // Nothing that's printed between turns can count probes.
 claim never uses Game.probes_left except [play_turn, look_back.rows]
 
+// How many different tiles have been paid for so far, on the turn that a claim is about.
+spec fn tiles_paid_for() -> Int {
+  Int(Game.buy_probe(_, :a) returned _)
+    + Int(Game.buy_probe(_, :b) returned _)
+    + Int(Game.buy_probe(_, :c) returned _)
+}
+
 // Plays up to the crop, and returns it, or none if the player leaves.
 fn player_choice(edit duel: Game, edit input: io.Reader) -> Choice? {
+  proved require duel.is_at_turn_start()
   claim duel.view == old duel.view and duel.turns == old duel.turns
   claim duel.probes_left(duel.mover().other()) == (old duel).probes_left(duel.mover().other())
+
+  // Each tile that's probed costs one, and nothing that's typed gives one back.
+  spec probes_at_start = (old duel).probes_left(old duel.mover())
+  claim duel.probes_left(duel.mover()) == probes_at_start - tiles_paid_for()
+  claim before messages.prompt(left) { left == probes_at_start - tiles_paid_for() }
 
   // A probe or a crop is made only when the latest line asked for it, so a mistyped one is free.
   claim before Game.buy_probe(_, choice) {
@@ -76,6 +89,10 @@ fn player_choice(edit duel: Game, edit input: io.Reader) -> Choice? {
 
   loop {
     invariant duel.probes_left(duel.mover().other()) == (old duel).probes_left(duel.mover().other())
+    invariant duel.probes_left(duel.mover()) == probes_at_start - tiles_paid_for()
+    invariant every choice: Choice {
+      (duel.sight().probe(choice) is not none) == (Game.buy_probe(_, choice) returned _)
+    }
 
     Console.print(messages.prompt(duel.probes_left(duel.mover())))
     match command.parse(try input.read_line()) {
@@ -132,6 +149,16 @@ fn play_turn(edit duel: Game, player: Terrain, edit input: io.Reader) -> Bool {
         == if turn.side == player { start.after_crop(turn.choice) } else { start.after_answer() }
   }
 
+  // The player is charged for their own probes and no others, and their crop says how many.
+  claim duel.probes_left(player)
+    == (old duel).probes_left(player)
+      - if old duel.mover() == player { tiles_paid_for() } else { 0 }
+
+  claim before messages.prompt(left) { left == (old duel).probes_left(player) - tiles_paid_for() }
+  claim before messages.crop_made(_, used, _) {
+    if old duel.mover() == player { used == tiles_paid_for() }
+  }
+
   // It's cut short only if the player leaves, or their input fails.
   claim if succeeds and not result { last player_choice returned none }
   claim if fails { player_choice failed _ }
@@ -178,6 +205,18 @@ fn play_turn(edit duel: Game, player: Terrain, edit input: io.Reader) -> Bool {
 fn play(edit duel: Game, player: Terrain, edit input: io.Reader) -> Terrain? {
   proved require duel.is_at_turn_start()
   claim if succeeds { result == duel.winner() }
+
+  // Only a turn changes the duel, so a probe stays paid for.
+  claim before play_turn(start, side, _) {
+    side == player
+      and if play_turn called {
+        last play_turn(left, _, _) returned _ and start == left
+      } else {
+        start == old duel
+      }
+  }
+
+  claim if succeeds and play_turn called { last play_turn(left, _, _) returned _ and duel == left }
 
   // The duel is left unfinished only if a turn was cut short.
   claim if succeeds and result is none { last play_turn returned false }
@@ -261,8 +300,9 @@ fn play_tries(take duel: Game, take player: Terrain) {
   claim if succeeds { last play returned none or last next_try returned none }
   claim if fails { play failed _ or next_try failed _ }
 
-  // What's looked back on, recapped and taken back is the duel whose descent was just told, from
-  // the side that played it.
+  // What's told, looked back on, recapped and taken back is the duel that was just played, from the
+  // side that played it.
+  claim before messages.descent(told) { last play(played, _, _) returned _ and told == played }
   claim before next_try(finished, _, _, _) {
     last messages.descent(told) returned _ and told == finished
   }

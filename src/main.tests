@@ -219,6 +219,17 @@ test "a repeated probe is free, even with none left, and only on its own turn" w
   })
 }
 
+test "the prompt counts the probes that stand, and no recap, look or typo gives one back"
+    with scenarios {
+  free = each("recap", "look", "probe d")
+  lines = ["p b", free, "a", "p a", free, "p c", free, "b", "c", "a", "retry 3", free, "p a", free]
+  with_tool(() => {
+    prompts = lines_starting(transcript("--seed 5 --side sea", lines), ["Crop to"])
+    counts = prompts.map(prompt => if prompt.cut('(').1 is some(rest) { rest[..1] } else { "-" })
+    expect counts.join(" ") == "3 2 2 2 1 1 - - - - 2 2 1 1"
+  })
+}
+
 test "without --seed, the opening is random, and the seed that's printed repeats it"
     with scenarios {
   with_tool(() => {
