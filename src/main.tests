@@ -610,3 +610,31 @@ test "only the player's crops count their probes, even if the computer crops las
     digest: "4c9b38432c299a8545d75d27dc597516a1c945614056685bbcda02060e684bd9",
   )
 }
+
+test "three probes on one turn are listed with a comma, in the descent and a recap" with scenarios {
+  check_session(
+    "--side land --seed 1",
+    input: "a\nb\nc\np a\np b\np c\na\nrecap\nquit\n",
+    starts: ["Land uses", "x2,187:", "Crop 8: Land"],
+    lines: [
+      "Land uses 3 probes, and crops to A.",
+      "x2,187: Land probed A, B and C, then cropped to A.",
+      "Crop 8: Land probed A, B and C, then cropped to A.",
+    ],
+    digest: "3e51884c19916aaa379145dbacd982d6b04af30418bdd94c0f45f303374fc10b",
+  )
+}
+
+test "three probes stay in the order that they were paid for" with scenarios {
+  check_session(
+    "--side sea --seed 1",
+    input: "p c\np a\nlook\np c\np b\nlook\nb\nrecap\np a\nquit\n",
+    starts: ["Sea uses", "Crop 1:", "You have no"],
+    lines: [
+      "Sea uses 3 probes, and crops to B.",
+      "Crop 1: Sea probed C, A and B, then cropped to B.",
+      "You have no probes left.",
+    ],
+    digest: "9560a444746a92246e017e93bf4e4ba4243914c1b4002ed6ac9554f65c820643",
+  )
+}
