@@ -183,7 +183,7 @@ test "whatever is typed, the output is the model's" (seed: Int, side: Terrain, l
 
 // Lines that are drawn freely seldom finish a duel, so here each turn has its crop.
 data PlayedTurn { probes: FewChoices, crop: Choice }
-type FewChoices = List<Choice> where it.size <= 2
+type FewChoices = List<Choice> where it.size <= 3
 
 fn lines_for(turns: [PlayedTurn]) -> List<Line> {
   turns.flat_map(turn => turn.probes.map(choice => Line.probe(choice)) + [:crop(turn.crop)])
@@ -341,6 +341,15 @@ test "a recap before and after any line of any try gives the model's output" (
   with_tool(() => {
     output = modeled_transcript(seed, side, [:recap] + lines.flat_map(line => [line, :recap]))
     expect output.count("\nRECAP\n") == lines.size + 1
+  })
+}
+
+test "every order of probes on one turn is listed as the model lists it" with scenarios {
+  set_time_limit(120s)
+  probes = [each(Choice.all), each(Choice.all), each(Choice.all)].map(choice => Line.probe(choice))
+  rest: List<Line> = [:crop(:a), :recap, :crop(:b), :crop(:c), :crop(:a), :recap]
+  with_tool(() => {
+    expect modeled_transcript(1, :land, probes + rest).count(": Land probed ") == 3
   })
 }
 

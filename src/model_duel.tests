@@ -143,10 +143,14 @@ fn Duel.computer_choice(edit self) -> Choice {
 }
 
 fn Duel.crop(edit self, choice: Choice, player: Terrain) {
-  var spending = "", probing = ""
-  if not @probed.is_empty() {
-    if @side() == player { spending = " uses {counted_probes[@probed.size]}, and" }
-    probing = " probed {@probed.map(letter).join(" and ")}, then"
+  is_counted = @side() == player and not @probed.is_empty()
+  spending = if is_counted { " uses {counted_probes[@probed.size]}, and" } else { "" }
+  probing = match @probed.map(letter) {
+    [] => ""
+    [only] => " probed {only}, then"
+    [first, second] => " probed {first} and {second}, then"
+    [first, second, third] => " probed {first}, {second} and {third}, then"
+    else => panic("there are three tiles")
   }
 
   @say("{@side_name()}{spending} crops to {letter(choice)}.")
