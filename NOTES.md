@@ -40,7 +40,7 @@ None.
   crop says how many I used on that turn. A picture's heading gives no counts, and the line for the
   computer's crop never mentions probes, even on crop 8.
 - The descent, and a recap after the duel, name both sides' probes. Until then, a recap names only
-  mine.
+  mine. A turn's letters are in the order that they were probed, as in "C and A" or "C, A and B".
 - Without `--seed`, the opening is random, and its seed is printed. The computer uses no chance.
 - Shading compares a sea cell with the others in its picture, so it differs between pictures.
 - Every verdict is followed, within a second, by a look-back at all four of my crops. It counts each

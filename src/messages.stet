@@ -80,9 +80,15 @@ pub fn crop_made(side: Terrain, probes_used: Int, choice: Choice) -> Text {
   "{side.title} uses {probes_used.with_noun("probe", "probes")}, and crops to {choice.letter}."
 }
 
+// Returns "A", "C and A" or "C, A and B", in the order given.
+fn listed(choices: [Choice]) -> Text {
+  letters = choices.map(choice => choice.letter)
+  if letters.size <= 2 { return letters.join(" and ") }
+  "{letters[..letters.size - 1].join(", ")} and {letters[letters.size - 1]}"
+}
+
 fn turn_played(turn: Turn, probed: [Choice]) -> Text {
-  letters = probed.map(choice => choice.letter).join(" and ")
-  probing = if letters.is_empty() { "" } else { " probed {letters}, then" }
+  probing = if probed.is_empty() { "" } else { " probed {listed(probed)}, then" }
   "{turn.side.title}{probing} cropped to {turn.choice.letter}."
 }
 
