@@ -37,7 +37,7 @@ probed, but those that the computer probed only once the duel is over.
 
 The computer estimates each tile's chance of winning, and probes where the answer is likeliest to
 change its choice. It keeps two probes for its last turn, and spends the third only on a close call.
-Against itself, it wins nearly two duels in three as Land, so Sea is the harder side to play.
+Against itself, it wins about three duels in five as Land, so Sea is the harder side to play.
 
 ## Looking back
 After the verdict, a look-back counts the ways that you could have beaten the computer after each
