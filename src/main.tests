@@ -59,6 +59,16 @@ test "the same duel is lost by another last crop" with scenarios {
   })
 }
 
+test "a duel whose picture is all land still plays to crop 8" with scenarios {
+  with_tool(() => {
+    output = transcript("--seed 1 --side sea", ["a", "c", "a", "b"])
+    (_, some(rest)) = output.cut_text("Crop 7 of 8") else panic("there's no crop 7")
+    picture = lines_starting(rest.cut_text("Crop to").0, ["|"])
+    expect picture.join("").count("#") == 33 * 15 - 9  // The three letters cover nine cells.
+    expect crops_made(output).size == 8 and output.contains("THE DESCENT")
+  })
+}
+
 table Harmless | line: Str {
   blank        | ""
   typo         | "probe d"
