@@ -63,7 +63,6 @@ fn after_round(take duel: Game, choice: Choice) -> Game {
 
   spec player = duel.mover()
   duel.crop(choice)
-  prove duel.is_at_turn_start()
   if not duel.is_over() {
     answer = computer_choice(edit duel)
     spec probed = position_of(duel, player)

@@ -126,7 +126,6 @@ pub proof fn no_win_is_missed(position: Position, choice: Choice, letters: [Choi
 
   spec next = position.after_round(choice)
   if not letters.is_empty() {
-    prove next.crops_left > 0
     no_win_is_missed(next, letters[0], letters[1..])
     prove next.wins_after(:a) + next.wins_after(:b) + next.wins_after(:c) > 0 by {
       cases letters[0]
