@@ -86,8 +86,8 @@ Probes
 - The public picture and its heading are the same whatever either side has probed.
 - The computer's turn prints just two things: the public picture, and a line such as "Sea crops to
   A.", with nothing but its side and its letter.
-- Your turn prints just the public picture, your prompt, what your probes found, a recap, fixed texts
-  and your crop. Nothing is printed between turns.
+- Your turn prints just the public picture, your prompt, what your probes found, a recap, the line
+  for your crop, the help and refusals. Nothing is printed between turns.
 - Until the duel is over, only a recap can list probed tiles, and it's given just yours.
 
 Moves
@@ -121,7 +121,8 @@ Looking back, and trying again
 
 The proofs have these gaps:
 - They stop short of the screen. They cover the cells, findings, winner, counts and recap lines that
-  the game works out, but not how those are printed, or what the words that you type mean.
+  the game works out, and which texts a turn may print. They don't cover how those are drawn or
+  worded, apart from the computer's crop, or what the words that you type mean.
 - They say nothing of a run that panics. Only the land test and the cropping and sampling of views
   are proved not to.
 
@@ -131,11 +132,11 @@ indexes and arithmetic of charting, drawing and the computer's odds stay in rang
 would stop the program with a panic.
 
 ## What's only tested
-- All that's printed, including the headings, a probe's picture, the descent, the look-back's last
-  line and the number of the try. Whole duels, recaps, retries and swaps, with generated seeds and
-  input, are compared character for character with a plain model (src/model.tests and
-  src/model_duel.tests). The model takes the opening, the help and error texts, and the computer's
-  judgment from the program, so it doesn't check those.
+- The rest of what's printed, including the wording of the headings and the prompt, a probe's
+  picture, the descent, the look-back's last line and the lines that begin a try. Whole duels,
+  recaps, retries and swaps, with generated seeds and input, are compared character for character
+  with a plain model (src/model.tests and src/model_duel.tests). The model takes the opening, the
+  help and error texts, and the computer's judgment from the program, so it doesn't check those.
 - That `recap` prints its lines under their heading, and how each line names its probes.
 - That a look-back takes under a second.
 - That each probe you ask for is shown.
