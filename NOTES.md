@@ -63,5 +63,5 @@ None.
   so `retry4` and `retry 04` are mistyped lines. So is `recap` with anything after it.
 - Every line that's printed fits in 80 columns.
 - Quitting, or the end of the input, exits with 0. It leaves a duel unfinished and says so, and
-  after a look-back prints nothing more. Input that can't be read exits with 1, and a wrong option
-  with 2.
+  after a look-back prints nothing more. Input that can't be read exits with 1, a wrong option with
+  2, and output that can't be written with 101, or with 141 if it's a pipe that was closed.

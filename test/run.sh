@@ -43,3 +43,9 @@ status=0
 test $status = 1
 grep -q '^land-or-sea: ' err
 test "$(grep -c 'unfinished\|^The final point' out)" = 0
+
+# Output that can't be written, here to a full device, is reported and exits with 101.
+status=0
+"$PROGRAM" < /dev/null > /dev/full 2> err || status=$?
+test $status = 101
+grep -q "couldn't write" err
