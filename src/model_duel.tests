@@ -34,6 +34,34 @@ pub fn Line.text(self) -> Text {
   }
 }
 
+fn read_line(typed: Str) -> Line {
+  words = typed.lower_ascii().words().list().join(" ")
+  for choice in Choice.all {
+    if words == "{choice}" or words == "crop {choice}" { return :crop(choice) }
+    if words == "p {choice}" or words == "probe {choice}" { return :probe(choice) }
+  }
+
+  for crop in 1..=8 {
+    if words == "retry {crop}" { return :retry(crop) }
+  }
+
+  match words {
+    "swap" => :swap
+    "look" => :look
+    "recap" => :recap
+    "help" | "?" => :help
+    "quit" | "q" => :quit
+    else => :typo
+  }
+}
+
+// Returns the seed, which has to be given, and the player's side.
+fn read_options(arguments: Str) -> (Int, Terrain) {
+  seed = arguments.replace("=", " ").words().filter_map(word => word.to_int()).first()
+    else panic("the model needs a seed")
+  (seed, if arguments.contains("--side sea") { :sea } else { :land })
+}
+
 type Duel {
   square: Square,
   turn: Int = 0,
@@ -260,7 +288,9 @@ fn name_of(side: Terrain) -> Str {
   if side is :land { "Land" } else { "Sea" }
 }
 
-pub fn expected_output(seed: Int, take player: Terrain, take lines: List<Line>) -> Text {
+pub fn expected_output(arguments: Str, typed: [Text]) -> Text {
+  (seed, first_side) = read_options(arguments)
+  var player = first_side, lines = typed.map(line => read_line(line))
   var duel = Duel { square: model.opening(seed) }, history = List<Played>(), try_number = 1
   duel.say("LAND OR SEA ZOOM (seed {seed})\n\n{messages.help}\n")
   duel.say("You are {name_of(player)}. There are 8 crops, and each side has 3 probes in all.")
