@@ -1,95 +1,11 @@
 // These tests run the real main on a simulated machine.
 import server/scenarios { CommandResult, becomes_true, run_command, start_command }
-import ./model_duel { Line }
-
-fn with_tool(scene: fn()) { scenarios.run(main, autostart: false, scene) }
-
-// Returns all that the program prints when the player types these lines.
-fn transcript(arguments: Str, lines: [Text]) -> Text {
-  var result = CommandResult {}
-  with_tool(() => {
-    result = run_command(arguments, input: lines.map(line => "{line}\n").join(""))
-  })
-
-  expect (result.exit_code, result.stderr) == (0, "")
-
-  // Every duel that these tests play has to fit a standard terminal.
-  expect result.stdout.lines().filter(line => line.size > 80) == []
-  result.stdout
+import ./sessions/helpers {
+  Lines, PlayedTurn, Round, crops_made, lines_for, lines_starting, modeled_transcript,
+  next_try_line, transcript,
 }
 
-// Like `transcript`, but also holds every line to the plain model, which is slower.
-fn modeled_transcript(arguments: Str, lines: [Text]) -> Text {
-  output = transcript(arguments, lines)
-  expect output == model_duel.expected_output(arguments, lines)
-  output
-}
-
-fn lines_starting(output: Str, starts: [Str]) -> List<Text> {
-  output.lines().filter(line => starts.any(start => line.starts_with(start))).map(line => "{line}")
-}
-
-fn crops_made(output: Str) -> List<Text> {
-  lines_starting(output, ["Sea crops", "Sea uses", "Land crops", "Land uses"])
-}
-
-test "a whole duel, which the player's probes win" with scenarios {
-  output = transcript("--seed 5", ["a", "b", "p a", "c", "p a", "p b", "p c", "b"])
-  expect crops_made(output) == [
-    "Sea crops to C.",
-    "Land crops to A.",
-    "Sea crops to A.",
-    "Land crops to B.",
-    "Sea crops to B.",
-    "Land uses 1 probe, and crops to C.",
-    "Sea crops to C.",
-    "Land uses 2 probes, and crops to B.",
-  ]
-  expect lines_starting(output, ["Its", "Under", "If you crop", "You have no", "The final"]) == [
-    "Its center is sea.",
-    "Under the letters that would come next: A sea, B land, C sea.",
-    "If you crop here, the final point is sea.",
-    "If you crop here, the final point is land.",
-    "You have no probes left.",
-    "The final point is land. You win!",
-  ]
-}
-
-test "the same duel is lost by another last crop" with scenarios {
-  output = transcript("--seed 5", ["a", "b", "c", "a"])
-  expect output.contains("+\nThe final point is sea. The computer wins.\n\nLOOKING BACK")
-
-  // The computer used three probes, but only the eight public pictures were drawn.
-  expect output.count("[A]") == 8
-}
-
-test "a duel whose picture is all land still plays to crop 8" with scenarios {
-  output = transcript("--seed 1 --side sea", ["a", "c", "a", "b"])
-  (_, some(rest)) = output.cut_text("Crop 7 of 8") else panic("there's no crop 7")
-  picture = lines_starting(rest.cut_text("Crop to").0, ["|"])
-  expect picture.join("").count("#") == 33 * 15 - 9  // The three letters cover nine cells.
-  expect crops_made(output).size == 8 and output.contains("THE DESCENT")
-}
-
-table Harmless | line: Str {
-  blank        | ""
-  typo         | "probe d"
-  two_letters  | "a b"
-  look         | "look"
-  recap        | "recap"
-  help         | "help"
-  retry        | "retry 2"
-  swap         | "swap"
-}
-
-test "a stray line costs neither a turn nor a probe" (stray: Harmless, side: Terrain)
-    with scenarios {
-  plain = transcript("--seed 2 --side {side}", ["a", "p b", "c", "b", "a"])
-  noisy = transcript("--seed 2 --side {side}", ["a", stray.line, "p b", stray.line, "c", "b", "a"])
-  expect crops_made(plain).size == 8
-  expect crops_made(noisy) == crops_made(plain)
-  expect noisy.cut_text("THE DESCENT").1 == plain.cut_text("THE DESCENT").1
-}
+pub fn with_tool(scene: fn()) { scenarios.run(main, autostart: false, scene) }
 
 test "the player's probes don't change how the computer plays" (side: Terrain) with scenarios {
   // These are the computer's crops, and its lines in the descent, which name its probes.
@@ -105,50 +21,11 @@ test "the player's probes don't change how the computer plays" (side: Terrain) w
   expect lines_starting(probing, theirs) == lines_starting(blind, theirs)
 }
 
-test "quitting, or the end of the input, leaves the duel unfinished" with scenarios {
-  expect transcript("", ["a", "quit", "b"]).ends_with("The duel is left unfinished.\n")
-  expect transcript("--side sea", []).ends_with("The duel is left unfinished.\n")
-}
-
-test "the prompt appears before the program waits for its answer" with scenarios {
-  with_tool(() => {
-    process = start_command("--side sea", has_terminal: true)
-    expect becomes_true(1s, () => process.terminal_output().contains("(3 probes left)"))
-    process.type_text("p a\n")
-    expect becomes_true(1s, () => process.terminal_output().contains("(2 probes left)"))
-    process.type_text("quit\n")
-    expect process.wait_for_exit(1s) == 0
-  })
-}
-
 test "a wrong option is refused" with scenarios {
   with_tool(() => {
     expect run_command(each("--side air", "--seed x"))
       is CommandResult { exit_code: 2, stdout: "", .. }
   })
-}
-
-test "the descent retraces every crop in sharper detail, and tells the probes" with scenarios {
-  output = transcript("--seed 5", ["a", "b", "p a", "c", "p a", "p b", "b"])
-  (during, some(descent)) = output.cut_text("THE DESCENT") else panic("there's no descent")
-  expect not during.contains("probed")
-  expect lines_starting(descent, ["x"]) == [
-    "x1: Sea cropped to C.",
-    "x3: Land cropped to A.",
-    "x9: Sea cropped to A.",
-    "x27: Land cropped to B.",
-    "x81: Sea probed A, then cropped to B.",
-    "x243: Land probed A, then cropped to C.",
-    "x729: Sea probed A and B, then cropped to C.",
-    "x2,187: Land probed A and B, then cropped to B.",
-    "x6,561: the arrows mark the final point.",
-  ]
-  expect lines_starting(descent, ["|"]).map(line => line.size) == List.filled(9 * 33, 77)
-}
-
-test "the last picture agrees with the verdict" (seed: u8, moves: [Choice; 4]) with scenarios {
-  output = transcript("--seed {seed}", moves.map(choice => "{choice.letter}"))
-  expect output.contains("->#<-") == output.contains("The final point is land.")
 }
 
 test "a probe on the last turn points at the final point" with scenarios {
@@ -160,26 +37,6 @@ test "a probe that finds land fits in 80 columns" with scenarios {
   output = transcript("--seed 5", ["p a"])
   expect lines_starting(output, ["Its", "Under"])
     == ["Its center is land.", "Under the letters that would come next: A sea, B sea, C land."]
-}
-
-type Lines = List<Line> where it.size <= 16
-
-test "whatever is typed, the output is the model's" (seed: Int, side: Terrain, lines: Lines)
-    with scenarios {
-  _ = modeled_transcript("--seed={seed} --side {side}", lines.map(line => line.text()))
-}
-
-// Lines that are drawn freely seldom finish a duel, so here each turn has its crop.
-data PlayedTurn { probes: FewChoices, crop: Choice }
-type FewChoices = List<Choice> where it.size <= 3
-
-fn lines_for(turns: [PlayedTurn]) -> List<Text> {
-  turns.flat_map(turn => turn.probes.map(choice => "probe {choice}") + ["{turn.crop}"])
-}
-
-test "a finished duel's output is the model's" (seed: Int, side: Terrain, turns: [PlayedTurn; 4])
-    with scenarios {
-  expect modeled_transcript("--seed={seed} --side {side}", lines_for(turns)).contains("THE DESCENT")
 }
 
 test "the computer's probes stay off the screen until the finish, on either side" with scenarios {
@@ -261,14 +118,6 @@ test "a look-back ends with the win, the last chance, or that there was none" wi
     == ending
 }
 
-type Round = Int where 0 <= it < 4
-
-// Asks for a retry of the player's crop in a round, or for a swap if there's none.
-fn next_try_line(side: Terrain, retried: Round?) -> Text {
-  round = retried else return "swap"
-  "retry {2 * round + if side is :sea { 1 } else { 2 }}"
-}
-
 test "a retry or a swap, and whatever is typed next, gives the model's output" (
   seed: Int,
   side: Terrain,
@@ -292,23 +141,6 @@ test "each try goes on from the one before, on the side that was last played" wi
       "Try 3, from crop 5. You are Sea.",
       "Try 4, from crop 1. You are Land.",
     ]
-}
-
-test "leaving after a look-back prints nothing more" with scenarios {
-  ended = transcript("--seed 10", ["a", "b", "c", "a"])
-  expect transcript("--seed 10", ["a", "b", "c", "a", each("quit", "q"), "swap"]) == ended
-}
-
-test "the look-back and its prompt appear before the program waits for an answer" with scenarios {
-  with_tool(() => {
-    process = start_command("--seed 10", has_terminal: true)
-    process.type_text("a\nb\nc\na\n")
-    expect becomes_true(1s, () => process.terminal_output().contains("Type retry 2, 4, 6 or 8"))
-    process.type_text("retry 8\n")
-    expect becomes_true(1s, () => process.terminal_output().contains("Try 2, from crop 8."))
-    process.type_text("quit\n")
-    expect process.wait_for_exit(1s) == 0
-  })
 }
 
 test "a recap before and after any line of any try gives the model's output" (
@@ -347,19 +179,6 @@ test "a recap tells the computer's probes only at the finish, and hides them aga
   ]
 }
 
-test "retry and swap are mistyped lines during a duel, and the help ends with them" with scenarios {
-  output = modeled_transcript("--side sea --seed 5", ["retry 1", "swap", "help", "quit"])
-  expect lines_starting(output, ["That isn't", "  retry", "  swap", "The duel"]) == [
-    "  retry N      once the duel is over, play on again from your crop N",
-    "  swap         once the duel is over, play its opening as the other side",
-    "That isn't a command. Try: a, b, c, probe a, look, help or quit.",
-    "That isn't a command. Try: a, b, c, probe a, look, help or quit.",
-    "  retry N      once the duel is over, play on again from your crop N",
-    "  swap         once the duel is over, play its opening as the other side",
-    "The duel is left unfinished.",
-  ]
-}
-
 test "a look-back says when there was no way to win" with scenarios {
   output = modeled_transcript("--side sea --seed 5824", ["a", "b", "c", "a"])
   expect lines_starting(output, ["There was", "Type"])
@@ -383,28 +202,6 @@ test "a retry keeps the earlier probes, charges for the rest again, and can win"
     "x243: Land probed A, then cropped to A.",
     "Crop 4: A 1, B 0, C 5, out of 9 each. You chose C.",
     "You won on try 2.",
-  ]
-}
-
-test "stray lines after a duel change nothing, and a retry can be left unfinished" with scenarios {
-  output = modeled_transcript("--side land --seed 23", [
-    "p a", "a", "p b", "b", "p c", "c", "a", "retry 1", "retry 9", "retry 06", "retry", "a", "",
-    "look", "?", "retry 6", "retry 2", "q", "swap",
-  ])
-  expect lines_starting(output, ["That isn't", "LOOKING", "Try", "Crop 6 of", "The duel"]) == [
-    "Crop 6 of 8, at x243. Land to choose.",
-    "LOOKING BACK: the ways to beat the computer after each letter",
-    "That isn't a command now.",
-    "That isn't a command now.",
-    "That isn't a command now.",
-    "That isn't a command now.",
-    "That isn't a command now.",
-    "That isn't a command now.",
-    "LOOKING BACK: the ways to beat the computer after each letter",
-    "Try 2, from crop 6. You are Land.",
-    "Crop 6 of 8, at x243. Land to choose.",
-    "That isn't a command. Try: a, b, c, probe a, look, help or quit.",
-    "The duel is left unfinished.",
   ]
 }
 
