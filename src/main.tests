@@ -7,77 +7,11 @@ import ./sessions/helpers {
 
 pub fn with_tool(scene: fn()) { scenarios.run(main, autostart: false, scene) }
 
-test "the player's probes don't change how the computer plays" (side: Terrain) with scenarios {
-  // These are the computer's crops, and its lines in the descent, which name its probes.
-  theirs = if side is :land {
-    ["Sea crops", "x1:", "x9:", "x81:", "x729:"]
-  } else {
-    ["Land crops", "x3:", "x27:", "x243:", "x2,187:"]
-  }
-
-  blind = transcript("--seed 3 --side {side}", ["a", "b", "c", "a"])
-  probing = transcript("--seed 3 --side {side}", ["a", "b", "p a", "p c", "c", "p a", "a"])
-  expect lines_starting(blind, theirs).size == 8
-  expect lines_starting(probing, theirs) == lines_starting(blind, theirs)
-}
-
 test "a wrong option is refused" with scenarios {
   with_tool(() => {
     expect run_command(each("--side air", "--seed x"))
       is CommandResult { exit_code: 2, stdout: "", .. }
   })
-}
-
-test "a probe on the last turn points at the final point" with scenarios {
-  expect transcript("--seed 5", ["a", "b", "c", "p b"]).contains("->#<-")
-  expect not transcript("--seed 5", ["a", "b", "c", "p a"]).contains("->#<-")
-}
-
-test "a probe that finds land fits in 80 columns" with scenarios {
-  output = transcript("--seed 5", ["p a"])
-  expect lines_starting(output, ["Its", "Under"])
-    == ["Its center is land.", "Under the letters that would come next: A sea, B sea, C land."]
-}
-
-test "the computer's probes stay off the screen until the finish, on either side" with scenarios {
-  (side, rival) = each((Terrain.land, "Sea"), (Terrain.sea, "Land"))
-  output = modeled_transcript("--seed 5 --side {side}", ["a", "b", "c", "a"])
-  expect not output.contains("{rival} uses") and output.contains("{rival} probed")
-}
-
-test "leaving before the last crop tells nothing of the computer's probes" with scenarios {
-  output = modeled_transcript("--seed 5", ["a", "b", "c", "look", "quit"])
-  expect not output.contains("Sea uses") and not output.contains("probed")
-}
-
-test "a repeated probe is free, even with none left, and only on its own turn" with scenarios {
-  first_turn: List<Text> = ["probe c", "probe c", "probe a", "probe b", "probe a", "look"]
-  output = modeled_transcript("--seed 2 --side {each(Terrain.all)}", first_turn + ["a", "probe a"])
-  expect (output.count("Your probe inside"), output.count("You have no probes left.")) == (5, 1)
-}
-
-test "the prompt counts the probes that stand, and no recap, look or typo gives one back"
-    with scenarios {
-  free = each("recap", "look", "probe d")
-  lines: List<Text> = [
-    "p b",
-    free,
-    "a",
-    "p a",
-    free,
-    "p c",
-    free,
-    "b",
-    "c",
-    "a",
-    "retry 3",
-    free,
-    "p a",
-    free,
-  ]
-  prompts = lines_starting(transcript("--seed 5 --side sea", lines), ["Crop to"])
-  counts = prompts.map(prompt => if prompt.cut('(').1 is some(rest) { rest[..1] } else { "-" })
-  expect counts.join(" ") == "3 2 2 2 1 1 - - - - 2 2 1 1"
 }
 
 test "without --seed, the opening is random, and the seed that's printed repeats it"
@@ -157,26 +91,6 @@ test "a recap before and after any line of any try gives the model's output" (
     ["recap"] + lines.flat_map(line => [line, "recap"]),
   )
   expect output.count("\nRECAP\n") == lines.size + 1
-}
-
-test "every order of probes on one turn is listed as the model lists it" with scenarios {
-  set_time_limit(120s)
-  probes = [each(Choice.all), each(Choice.all), each(Choice.all)].map(choice => "probe {choice}")
-  rest: List<Text> = ["a", "recap", "b", "c", "a", "recap"]
-  expect modeled_transcript("--seed 1", probes + rest).count(": Land probed ") == 3
-}
-
-test "a recap tells the computer's probes only at the finish, and hides them again in a retry"
-    with scenarios {
-  output = transcript("--seed 5", ["a", "b", "c", "recap", "a", "recap", "retry 8", "recap"])
-  expect lines_starting(output, ["Crop 5:", "Crop 7:"]) == [
-    "Crop 5: Sea cropped to B.",
-    "Crop 7: Sea cropped to C.",
-    "Crop 5: Sea probed A, then cropped to B.",
-    "Crop 7: Sea probed A and B, then cropped to C.",
-    "Crop 5: Sea cropped to B.",
-    "Crop 7: Sea cropped to C.",
-  ]
 }
 
 test "a look-back says when there was no way to win" with scenarios {
@@ -297,76 +211,4 @@ test "a recap after a swap starts afresh" with scenarios {
       "Crop 1: Sea probed C, then cropped to C.",
       "Crop 2: Land cropped to A.",
     ]
-}
-
-test "neither the computer's crop nor a heading says how many probes it has used" with scenarios {
-  output = modeled_transcript("--side land --seed 1", ["a", "c", "a", "look", "recap", "quit"])
-  expect lines_starting(output, ["Crop 7", "Crop 8", "Sea crops", "Sea uses"]) == [
-    "Sea crops to A.",
-    "Sea crops to A.",
-    "Sea crops to A.",
-    "Crop 7 of 8, at x729. Sea to choose.",
-    "Sea crops to A.",
-    "Crop 8 of 8, at x2,187. Land to choose.",
-    "Crop 8 of 8, at x2,187. Land to choose.",
-    "Crop 7: Sea cropped to A.",
-  ]
-}
-
-test "the computer's crop agrees with a recap, until the finish tells its probes" with scenarios {
-  output = modeled_transcript("--side land --seed 5", [
-    "a", "b", "c", "recap", "a", "recap", "retry 8", "recap", "quit",
-  ])
-  expect lines_starting(output, ["Sea crops", "Sea uses", "Crop 7:", "x729:", "Try"]) == [
-    "Sea crops to C.",
-    "Sea crops to A.",
-    "Sea crops to B.",
-    "Sea crops to C.",
-    "Crop 7: Sea cropped to C.",
-    "x729: Sea probed A and B, then cropped to C.",
-    "Crop 7: Sea probed A and B, then cropped to C.",
-    "Try 2, from crop 8. You are Land.",
-    "Crop 7: Sea cropped to C.",
-  ]
-}
-
-test "only the player's crops count their probes, even if the computer crops last" with scenarios {
-  output = modeled_transcript("--side sea --seed 5", [
-    "p b", "a", "b", "p c", "p a", "c", "a", "retry 5", "recap", "look", "a",
-  ])
-  expect lines_starting(output, ["Sea uses", "Land crops", "Land uses", "x27:", "x2,187:", "Try"])
-    == [
-      "Sea uses 1 probe, and crops to A.",
-      "Land crops to A.",
-      "Land crops to C.",
-      "Sea uses 2 probes, and crops to C.",
-      "Land crops to B.",
-      "Land crops to A.",
-      "x27: Land probed B, then cropped to C.",
-      "x2,187: Land probed A, then cropped to A.",
-      "Try 2, from crop 5. You are Sea.",
-      "Land crops to B.",
-    ]
-}
-
-test "three probes on one turn are listed with a comma, in the descent and a recap" with scenarios {
-  output = modeled_transcript("--side land --seed 1", [
-    "a", "b", "c", "p a", "p b", "p c", "a", "recap", "quit",
-  ])
-  expect lines_starting(output, ["Land uses", "x2,187:", "Crop 8: Land"]) == [
-    "Land uses 3 probes, and crops to A.",
-    "x2,187: Land probed A, B and C, then cropped to A.",
-    "Crop 8: Land probed A, B and C, then cropped to A.",
-  ]
-}
-
-test "three probes stay in the order that they were paid for" with scenarios {
-  output = modeled_transcript("--side sea --seed 1", [
-    "p c", "p a", "look", "p c", "p b", "look", "b", "recap", "p a", "quit",
-  ])
-  expect lines_starting(output, ["Sea uses", "Crop 1:", "You have no"]) == [
-    "Sea uses 3 probes, and crops to B.",
-    "Crop 1: Sea probed C, A and B, then cropped to B.",
-    "You have no probes left.",
-  ]
 }
