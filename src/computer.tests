@@ -1,5 +1,6 @@
 import random
 import ./chart { Chart }
+import ./computer_turn { computer_choice }
 import ./draw
 import ./game { Game }
 import ./plane { Sounding, Terrain }
@@ -29,15 +30,6 @@ test "it stops probing once the choice is plain" {
   expect next_action(sight) == :crop(:b)
 }
 
-fn play_turn(edit duel: Game) {
-  loop {
-    match next_action(duel.sight()) {
-      :probe(choice) => duel.buy_probe(choice)
-      :crop(choice) => return duel.crop(choice)
-    }
-  }
-}
-
 // Tries every way that the duel could go on, with nothing hidden.
 fn can_force_win(duel: Game, side: Terrain) -> Bool {
   if duel.winner() is some(winner) { return winner == side }
@@ -55,7 +47,8 @@ test "it never misses a sure win on its last turn" (seed: Int, opening: [Choice;
   for choice in opening { duel.crop(choice) }
   for side in [Terrain.sea, Terrain.land] {
     could_win = can_force_win(duel, side)
-    play_turn(edit duel)
+    choice = computer_choice(edit duel)
+    duel.crop(choice)
     expect can_force_win(duel, side) == could_win
   }
 }
@@ -67,11 +60,9 @@ fn wins_in_100(side: Terrain, opponent: Opponent) -> Int {
   for seed in 0..100 {
     var duel = Game.new(seed)
     while not duel.is_over() {
-      if duel.mover() == side or opponent is :computer {
-        play_turn(edit duel)
-      } else {
-        duel.crop(Choice.all[rng.below(3)])
-      }
+      is_computer = duel.mover() == side or opponent is :computer
+      choice = if is_computer { computer_choice(edit duel) } else { Choice.all[rng.below(3)] }
+      duel.crop(choice)
     }
 
     if duel.winner() == side { wins += 1 }

@@ -1,6 +1,6 @@
 // The look-back that follows a verdict.
 import server/scenarios
-import ./helpers { lines_starting, modeled_transcript, transcript }
+import ./helpers { modeled_transcript, transcript }
 
 fn after_verdict(output: Str) -> Text {
   (_, some(rest)) = output.cut_text("\nThe final point is ") else panic("there's no verdict")
@@ -20,18 +20,18 @@ test "a verdict is followed by a look-back at the player's four crops" with scen
     """
 }
 
-test "a look-back ends with the win, the last chance, or that there was none" with scenarios {
-  (arguments, moves, ending) = each(
-    ("--seed 29 --side sea", "b a a a", "You won on try 1."),
-    ("--seed 5", "a b c a", "Your last chance was crop 8."),
-    ("--seed 5824 --side sea", "a b c a", "There was no way to win from this opening."),
-  )
-  expect after_verdict(transcript(arguments, moves.words().map(word => "{word}"))).lines()[6]
-    == ending
+test "a look-back ends with the number of the try that won" with scenarios {
+  expect after_verdict(transcript("--seed 29 --side sea", ["b", "a", "a", "a"])).lines()[6]
+    == "You won on try 1."
+}
+
+test "a look-back at a loss ends with the last chance" with scenarios {
+  expect after_verdict(transcript("--seed 5", ["a", "b", "c", "a"])).lines()[6]
+    == "Your last chance was crop 8."
 }
 
 test "a look-back says when there was no way to win" with scenarios {
   output = modeled_transcript("--side sea --seed 5824", ["a", "b", "c", "a"])
-  expect lines_starting(output, ["There was", "Type"])
+  expect after_verdict(output).lines()[6..]
     == ["There was no way to win from this opening.", "Type retry 1, 3, 5 or 7, or swap, or quit."]
 }

@@ -61,32 +61,24 @@ test "leaving before the last crop tells nothing of the computer's probes" with 
   expect not output.contains("Sea uses") and not output.contains("probed")
 }
 
-test "a recap tells the computer's probes only at the finish, and hides them again in a retry"
+test "the computer's probes are told only at the finish, and hidden again in a retry"
     with scenarios {
-  output = transcript("--seed 5", ["a", "b", "c", "recap", "a", "recap", "retry 8", "recap"])
-  expect lines_starting(output, ["Crop 5:", "Crop 7:"]) == [
-    "Crop 5: Sea cropped to B.",
-    "Crop 7: Sea cropped to C.",
-    "Crop 5: Sea probed A, then cropped to B.",
-    "Crop 7: Sea probed A and B, then cropped to C.",
-    "Crop 5: Sea cropped to B.",
-    "Crop 7: Sea cropped to C.",
-  ]
-}
-
-test "the computer's crop agrees with a recap, until the finish tells its probes" with scenarios {
   output = modeled_transcript("--side land --seed 5", [
     "a", "b", "c", "recap", "a", "recap", "retry 8", "recap", "quit",
   ])
-  expect lines_starting(output, ["Sea crops", "Sea uses", "Crop 7:", "x729:", "Try"]) == [
-    "Sea crops to C.",
-    "Sea crops to A.",
-    "Sea crops to B.",
-    "Sea crops to C.",
-    "Crop 7: Sea cropped to C.",
-    "x729: Sea probed A and B, then cropped to C.",
-    "Crop 7: Sea probed A and B, then cropped to C.",
-    "Try 2, from crop 8. You are Land.",
-    "Crop 7: Sea cropped to C.",
-  ]
+  expect lines_starting(output, ["Sea crops", "Sea uses", "Crop 5:", "Crop 7:", "x729:", "Try"])
+    == [
+      "Sea crops to C.",
+      "Sea crops to A.",
+      "Sea crops to B.",
+      "Sea crops to C.",
+      "Crop 5: Sea cropped to B.",
+      "Crop 7: Sea cropped to C.",
+      "x729: Sea probed A and B, then cropped to C.",
+      "Crop 5: Sea probed A, then cropped to B.",
+      "Crop 7: Sea probed A and B, then cropped to C.",
+      "Try 2, from crop 8. You are Land.",
+      "Crop 5: Sea cropped to B.",
+      "Crop 7: Sea cropped to C.",
+    ]
 }
