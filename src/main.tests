@@ -5,10 +5,12 @@ import ./sessions/helpers { transcript }
 
 pub fn with_tool(scene: fn()) { scenarios.run(main, autostart: false, scene) }
 
-test "a wrong option is refused" with scenarios {
+test "a wrong option is refused by name" with scenarios {
+  (option, value) = each(("--side", "air"), ("--seed", "x"))
   with_tool(() => {
-    expect run_command(each("--side air", "--seed x"))
-      is CommandResult { exit_code: 2, stdout: "", .. }
+    result = run_command("{option} {value}", input: "a\n")
+    expect (result.exit_code, result.stdout) == (2, "")
+    expect result.stderr.contains(option)
   })
 }
 

@@ -25,6 +25,21 @@ test "a retry keeps the earlier probes, charges for the rest again, and can win"
   ]
 }
 
+test "a retry can lose a duel that was won, and `look` then shows the new look-back"
+    with scenarios {
+  output = modeled_transcript("--side sea --seed 29", [
+    "b", "a", "a", "p b", "p a", "a", "retry 7", "p b", "b", "look",
+  ])
+  expect lines_starting(output, ["Try", "Sea uses", "You won", "Your last"]) == [
+    "Sea uses 2 probes, and crops to A.",
+    "You won on try 1.",
+    "Try 2, from crop 7. You are Sea.",
+    "Sea uses 1 probe, and crops to B.",
+    "Your last chance was crop 7.",
+    "Your last chance was crop 7.",
+  ]
+}
+
 test "a swap plays the same opening as the other side, with three probes each" with scenarios {
   output = modeled_transcript("--side sea --seed 29", [
     "p a", "p b", "b", "p a", "a", "a", "a", "Swap", "p c",
@@ -41,15 +56,21 @@ test "a swap plays the same opening as the other side, with three probes each" w
 
 test "each try goes on from the one before, on the side that was last played" with scenarios {
   set_time_limit(120s)
-  first: List<Text> = ["probe a", "a", "b", "probe c", "c", "a"]
-  second: List<Text> = ["swap", "probe b", "b", "a", "probe a", "a", "c"]
-  third: List<Text> = ["retry 6", "look", "retry 5", "probe a", "b", "b"]
-  expect lines_starting(modeled_transcript("--seed 10", first + second + third + ["swap"]), ["Try"])
-    == [
-      "Try 2, from crop 1. You are Sea.",
-      "Try 3, from crop 5. You are Sea.",
-      "Try 4, from crop 1. You are Land.",
-    ]
+  lines: List<Text> = each(
+    [
+      "a", "b", "c", "a", "swap", "p b", "b", "a", "p a", "a", "c", "retry 6", "retry 5", "p a",
+      "b", "b", "swap", "quit",
+    ],
+    [
+      "probe a", "a", "b", "probe c", "c", "a", "swap", "probe b", "b", "a", "probe a", "a", "c",
+      "retry 6", "look", "retry 5", "probe a", "b", "b", "swap",
+    ],
+  )
+  expect lines_starting(modeled_transcript("--side land --seed 10", lines), ["Try"]) == [
+    "Try 2, from crop 1. You are Sea.",
+    "Try 3, from crop 5. You are Sea.",
+    "Try 4, from crop 1. You are Land.",
+  ]
 }
 
 test "a retry or a swap, and whatever is typed next, gives the model's output" (

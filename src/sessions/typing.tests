@@ -1,5 +1,5 @@
 // Waiting for a line, mistyping one, and leaving.
-import server/scenarios { becomes_true, start_command }
+import server/scenarios { CommandResult, becomes_true, run_command, start_command }
 import ../main { with_tool }
 import ../plane { Terrain }
 import ./helpers { Lines, crops_made, lines_starting, modeled_transcript, transcript }
@@ -29,6 +29,38 @@ test "the look-back and its prompt appear before the program waits for an answer
     expect becomes_true(1s, () => process.terminal_output().contains("Try 2, from crop 8."))
     process.type_text("quit\n")
     expect process.wait_for_exit(1s) == 0
+  })
+}
+
+test "a move can be spelled in several ways" with scenarios {
+  output = modeled_transcript("--side land --seed -5", [
+    "crop B", "probe C", "P\tA", "p b", "probe c", "CROP  c", "p c", "Q",
+  ])
+  expect lines_starting(output, [
+    "Land crops", "Land uses", "Your probe", "You have no", "The duel",
+  ])
+    == [
+      "Land crops to B.",
+      "Your probe inside C:",
+      "Your probe inside A:",
+      "Your probe inside B:",
+      "Your probe inside C:",
+      "Land uses 3 probes, and crops to C.",
+      "You have no probes left.",
+      "The duel is left unfinished.",
+    ]
+}
+
+test "lines can end in CR LF" with scenarios {
+  output = modeled_transcript("--side sea --seed 1", ["a\r", "c\r", "a\r", "b\r"])
+  expect output.contains("THE DESCENT") and not output.contains("That isn't")
+}
+
+test "the last line needs no line end" with scenarios {
+  output = modeled_transcript("--seed=5", ["p a", "b"])
+  expect output.contains("Land uses 1 probe, and crops to B.")
+  with_tool(() => {
+    expect run_command("--seed=5", input: "p a\nb") == CommandResult { stdout: output }
   })
 }
 
