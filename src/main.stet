@@ -102,7 +102,7 @@ fn player_choice(edit duel: Game, edit input: io.Reader) -> Choice? {
       some(:recap) => Console.print(messages.recap(duel, duel.mover()))
       some(:help) => Console.print(messages.help)
       some(:quit) => return none
-      none => Console.print(messages.not_understood)
+      none => Console.print(messages.not_understood_on_turn)
     }
   }
 }
@@ -176,7 +176,7 @@ fn play_turn(edit duel: Game, player: Terrain, edit input: io.Reader) -> Bool {
   claim before Console.print(text) {
     text == messages.public_picture(old duel)
       or text == messages.help
-      or text == messages.not_understood
+      or text == messages.not_understood_on_turn
       or (last probe_for_player returned shown and text == shown)
       or (last messages.recap returned shown and text == shown)
       or (last messages.prompt returned shown and text == shown)
@@ -271,7 +271,7 @@ fn next_try(duel: Game, looking_back: Str, player: Terrain, edit input: io.Reade
       some(:recap) => Console.print(messages.recap(duel, player))
       some(:help) => Console.print(messages.help)
       some(:quit) => return none
-      none => Console.print(messages.not_understood_now)
+      none => Console.print(messages.not_understood_after_duel)
     }
   }
 }

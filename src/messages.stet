@@ -24,8 +24,10 @@ pub const help = """
     swap         once the duel is over, play its opening as the other side
   """
 
-pub const not_understood = "That isn't a command. Try: a, b, c, probe a, look, help or quit."
-pub const not_understood_now = "That isn't a command now."
+pub const not_understood_on_turn =
+  "That isn't a command. Try: a, b, c, probe a, look, help or quit."
+
+pub const not_understood_after_duel = "That isn't a command now."
 pub const no_probes_left = "You have no probes left."
 pub const unfinished = "The duel is left unfinished."
 

@@ -130,7 +130,7 @@ fn Duel.player_choice(edit self, edit lines: List<Line>) -> Choice? {
       :look => @show_picture()
       :recap => @say(if @turn == 0 { "\nRECAP\nNo crops yet." } else { "\nRECAP{@recap_so_far}" })
       :help => @say(messages.help)
-      :typo | :retry(_) | :swap => @say(messages.not_understood)
+      :typo | :retry(_) | :swap => @say(messages.not_understood_on_turn)
       :quit => return none
     }
   }

@@ -25,7 +25,7 @@ test opening {
 }
 
 test "the help and the answer to a mistyped line are word for word" {
-  expect messages.not_understood
+  expect messages.not_understood_on_turn
     == "That isn't a command. Try: a, b, c, probe a, look, help or quit."
   expect messages.help == """
     # is land. All else is sea, dotted where it's shallow.
