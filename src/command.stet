@@ -4,35 +4,43 @@ import ./game
 import ./plane { Terrain }
 import ./sight { Action }
 
-pub type Command = act(Action) | look | recap | help | quit
+// Each prompt asks for its own kind of move, and the other words work at both.
+pub type Command<M> = move(M) | look | recap | help | quit
 
-pub fn parse(line: [u8]) -> Command? {
+pub trait Move { from_words(words: [Str], player: Terrain) -> Self? }
+
+pub fn parse<M: Move + Owned>(line: [u8], player: Terrain) -> Command<M>? {
   text = (try line.utf8()).lower_ascii()
-  match text.words().list() {
+  words = text.words().list()
+  match words {
     ["look"] => :look
     ["recap"] => :recap
     ["help"] | ["?"] => :help
     ["quit"] | ["q"] => :quit
-    [letter] | ["crop", letter] => :act(:crop(try Choice.from_name(letter)))
-    ["probe", letter] | ["p", letter] => :act(:probe(try Choice.from_name(letter)))
-    else => none
+    else => :move(try M.from_words(words, player))
   }
 }
 
-// A retry holds its turn, which counts from 0.
-pub type NextTry = retry(turn: Int) | swap
-pub type AfterDuel = again(NextTry) | look | recap | help | quit
+// The move on the player's turn.
+pub Action is Move {
+  fn from_words(words: [Str], _player: Terrain) -> Action? {
+    match words {
+      [letter] | ["crop", letter] => :crop(try Choice.from_name(letter))
+      ["probe", letter] | ["p", letter] => :probe(try Choice.from_name(letter))
+      else => none
+    }
+  }
+}
 
-pub fn parse_after_duel(line: [u8], player: Terrain) -> AfterDuel? {
-  text = (try line.utf8()).lower_ascii()
-  match text.words().list() {
-    ["look"] => :look
-    ["recap"] => :recap
-    ["help"] | ["?"] => :help
-    ["quit"] | ["q"] => :quit
-    ["swap"] => :again(:swap)
-    ["retry", crop] =>
-      :again(:retry(try game.turns_of(player).first_where(turn => crop == "{turn + 1}")))
-    else => none
+// The move after a duel. A retry holds its turn, which counts from 0.
+pub type NextTry = retry(turn: Int) | swap
+
+pub NextTry is Move {
+  fn from_words(words: [Str], player: Terrain) -> NextTry? {
+    match words {
+      ["swap"] => :swap
+      ["retry", crop] => :retry(try game.turns_of(player).first_where(turn => crop == "{turn + 1}"))
+      else => none
+    }
   }
 }

@@ -10,6 +10,7 @@ import ./look_back
 import ./messages
 import ./plane { Terrain }
 import ./position { position_of }
+import ./sight { Action }
 
 // A cropping duel against the computer, on the coast of the Mandelbrot set.
 data Options {
@@ -51,11 +52,11 @@ fn player_choice(edit duel: Game, edit input: io.Reader) -> Choice? {
 
   // A probe or a crop is made only when the latest line asked for it, so a mistyped one is free.
   claim before Game.buy_probe(_, choice) {
-    last command.parse returned typed and typed == :act(:probe(choice))
+    last command.parse<Action> returned typed and typed == :move(:probe(choice))
   }
 
   claim if succeeds and result is some(choice) {
-    last command.parse returned typed and typed == :act(:crop(choice))
+    last command.parse<Action> returned typed and typed == :move(:crop(choice))
   }
 
   // Only a probe changes the duel, so a recap can't.
@@ -70,21 +71,24 @@ fn player_choice(edit duel: Game, edit input: io.Reader) -> Choice? {
   claim before Game.probes_left(_, side) { side == old duel.mover() }
 
   // A line that asks for a crop always ends the turn.
-  claim before io.Reader.read_line(_, _) { not last command.parse returned some(:act(:crop(_))) }
+  claim before io.Reader.read_line(_, _) {
+    not last command.parse<Action> returned some(:move(:crop(_)))
+  }
 
   // Every line is read whole, however long, and none is passed over.
   claim before io.Reader.read_line(_, max_bytes) {
-    max_bytes == system.no_limit and io.Reader.read_line.calls.size == command.parse.calls.size
+    max_bytes == system.no_limit
+      and io.Reader.read_line.calls.size == command.parse<Action>.calls.size
   }
 
-  claim before command.parse(line) {
+  claim before command.parse<Action>(line, _) {
     last io.Reader.read_line returned some(typed) and typed == line
   }
 
   // Nor does a mistyped line end the duel.
   claim if fails { io.Reader.read_line failed _ }
   claim if succeeds and result is none {
-    last io.Reader.read_line returned none or last command.parse returned some(:quit)
+    last io.Reader.read_line returned none or last command.parse<Action> returned some(:quit)
   }
 
   loop {
@@ -95,9 +99,9 @@ fn player_choice(edit duel: Game, edit input: io.Reader) -> Choice? {
     }
 
     Console.print(messages.prompt(duel.probes_left(duel.mover())))
-    match command.parse(try input.read_line()) {
-      some(:act(:crop(choice))) => return choice
-      some(:act(:probe(choice))) => Console.print(probe_for_player(edit duel, choice))
+    match command.parse<Action>(try input.read_line(), duel.mover()) {
+      some(:move(:crop(choice))) => return choice
+      some(:move(:probe(choice))) => Console.print(probe_for_player(edit duel, choice))
       some(:look) => Console.print(messages.public_picture(duel))
       some(:recap) => Console.print(messages.recap(duel, duel.mover()))
       some(:help) => Console.print(messages.help)
@@ -237,20 +241,18 @@ fn play(edit duel: Game, player: Terrain, edit input: io.Reader) -> Terrain? {
 fn next_try(duel: Game, looking_back: Str, player: Terrain, edit input: io.Reader) -> NextTry? {
   // There's another try only when the latest line asked for it, and such a line always gets one.
   claim if succeeds and result is some(next) {
-    last command.parse_after_duel returned typed and typed == :again(next)
+    last command.parse<NextTry> returned typed and typed == :move(next)
   }
 
-  claim before io.Reader.read_line(_, _) {
-    not last command.parse_after_duel returned some(:again(_))
-  }
+  claim before io.Reader.read_line(_, _) { not last command.parse<NextTry> returned some(:move(_)) }
 
   // Every line is read whole, and none is passed over.
   claim before io.Reader.read_line(_, max_bytes) {
     max_bytes == system.no_limit
-      and io.Reader.read_line.calls.size == command.parse_after_duel.calls.size
+      and io.Reader.read_line.calls.size == command.parse<NextTry>.calls.size
   }
 
-  claim before command.parse_after_duel(line, side) {
+  claim before command.parse<NextTry>(line, side) {
     side == player and last io.Reader.read_line returned some(typed) and typed == line
   }
 
@@ -259,14 +261,14 @@ fn next_try(duel: Game, looking_back: Str, player: Terrain, edit input: io.Reade
   // A mistyped line doesn't end the program.
   claim if fails { io.Reader.read_line failed _ }
   claim if succeeds and result is none {
-    last io.Reader.read_line returned none or last command.parse_after_duel returned some(:quit)
+    last io.Reader.read_line returned none or last command.parse<NextTry> returned some(:quit)
   }
 
   Console.print(looking_back)
   loop {
     Console.print(messages.what_next(player))
-    match command.parse_after_duel(try input.read_line(), player) {
-      some(:again(next)) => return next
+    match command.parse<NextTry>(try input.read_line(), player) {
+      some(:move(next)) => return next
       some(:look) => Console.print(looking_back)
       some(:recap) => Console.print(messages.recap(duel, player))
       some(:help) => Console.print(messages.help)
