@@ -101,12 +101,17 @@ fn cell_index(tile: Tile, column: Int, row: Int) -> Int {
   (tile / 3 * tile_rows + row) * columns + tile % 3 * tile_columns + column
 }
 
+// Says that a cell of a tile is one of the three that a letter would cover.
 fn is_middle(column: Int, row: Int) -> Bool {
   row == middle_row and middle_column - 1 <= column <= middle_column + 1
 }
 
 fn is_under_letter(open_tiles: [Tile; 3], index: Size) -> Bool {
-  open_tiles.any(tile => (index - cell_index(tile, middle_column, middle_row)).abs() <= 1)
+  require index < columns * rows
+
+  (column, row) = (index % columns, index / columns)
+  is_middle(column % tile_columns, row % tile_rows)
+    and open_tiles.has(row / tile_rows * 3 + column / tile_columns)
 }
 
 // Returns the three tiles that best keep the duel on the coast, in reading order.

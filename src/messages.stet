@@ -82,15 +82,15 @@ pub fn crop_made(side: Terrain, probes_used: Int, choice: Choice) -> Text {
   "{side.title} uses {probes_used.with_noun("probe", "probes")}, and crops to {choice.letter}."
 }
 
-// Returns "A", "C and A" or "C, A and B", in the order given.
-fn listed(choices: [Choice]) -> Text {
-  letters = choices.map(choice => choice.letter)
-  if letters.size <= 2 { return letters.join(" and ") }
-  "{letters[..letters.size - 1].join(", ")} and {letters[letters.size - 1]}"
+// Returns "A", "C and A" or "C, A and B", in the order given, if the conjunction is "and".
+fn listed(items: [Str], conjunction: Str) -> Text {
+  if items.size <= 1 { return items.join("") }
+  "{items[..items.size - 1].join(", ")} {conjunction} {items[items.size - 1]}"
 }
 
 fn turn_played(turn: Turn, probed: [Choice]) -> Text {
-  probing = if probed.is_empty() { "" } else { " probed {listed(probed)}, then" }
+  letters = probed.map(choice => choice.letter)
+  probing = if letters.is_empty() { "" } else { " probed {listed(letters, "and")}, then" }
   "{turn.side.title}{probing} cropped to {turn.choice.letter}."
 }
 
@@ -167,7 +167,8 @@ pub fn looking_back(rows: [Row], has_won: Bool, try_number: Int) -> Text {
 }
 
 pub fn what_next(player: Terrain) -> Text {
-  "Type retry {if player is :sea { "1, 3, 5 or 7" } else { "2, 4, 6 or 8" }}, or swap, or quit."
+  own_crops = game.turns_of(player).map(turn => "{turn + 1}")
+  "Type retry {listed(own_crops, "or")}, or swap, or quit."
 }
 
 pub fn new_try(try_number: Int, crop: Int, player: Terrain) -> Text {

@@ -1,7 +1,7 @@
-// These tests compare each picture, cell for cell, with the plain model's.
 import ./model { Square }
 
-// Returns a duel after these crops, and the square that the model has come to.
+// Returns a duel after these crops, and the square that the plain model has come to, so that a test
+// can compare their pictures cell for cell.
 fn after_crops(seed: Int, choices: [Choice]) -> (Game, Square) {
   var duel = Game.new(seed), square = model.opening(seed)
   for choice in choices {
@@ -21,18 +21,6 @@ test "the public picture is the coast of the current crop" (
 ) {
   (duel, square) = after_crops(seed, choices[..turn])
   expect public_picture(duel).ends_with(".\n{square.lettered()}")
-}
-
-test "the heading gives neither side's count of probes" {
-  var duel = Game.new(1)
-  duel.buy_probe(:a)
-  duel.buy_probe(:b)
-  duel.crop(:a)
-  expect public_picture(duel).lines()[1] == "Crop 2 of 8, at x3. Land to choose."
-
-  duel.buy_probe(:c)
-  duel.crop(:a)
-  expect public_picture(duel).lines()[1] == "Crop 3 of 8, at x9. Sea to choose."
 }
 
 fn shown_by_probe(take duel: Game, choice: Choice) -> Text {
@@ -63,6 +51,18 @@ test "the descent draws each turn's own view, and outlines the tile that was cho
   }
 
   expect pictures[8] == final_square.pointed(75, 33)
+}
+
+test "the heading gives neither side's count of probes" {
+  var duel = Game.new(1)
+  duel.buy_probe(:a)
+  duel.buy_probe(:b)
+  duel.crop(:a)
+  expect public_picture(duel).lines()[1] == "Crop 2 of 8, at x3. Land to choose."
+
+  duel.buy_probe(:c)
+  duel.crop(:a)
+  expect public_picture(duel).lines()[1] == "Crop 3 of 8, at x9. Sea to choose."
 }
 
 test "a recap has no line for the turn in progress, even if it has probes" {
