@@ -27,17 +27,17 @@ pub type Game {
   purchases: List<Purchase> = [],
 
   // A look-back plays hundreds of turns, so the picture and this turn's probes are surveyed once.
-  picture: Chart,
-  found: [Probe?; 3] = [none, none, none],
+  pub readonly chart: Chart,
+  probes: [Probe?; 3] = [none, none, none],
 }
   claim @turns.size <= crops
 
   // What's kept is never out of date.
-  claim @picture == Chart.of(@view)
+  claim @chart == Chart.of(@view)
   claim every choice: Choice {
-    @found[Int(choice)]
+    @probes[Int(choice)]
       == if @purchases.any(paid => paid.turn == @turns.size and paid.choice == choice) {
-        some(probe(@view.crop(@picture.tile(choice))))
+        some(probe(@view.crop(@chart.tile(choice))))
       } else {
         none
       }
@@ -76,7 +76,7 @@ pub fn Game.new(seed: Int) -> Game {
   shift = one / 4
   center = Point { x: -7 * one / 10 + rng.between(-shift, shift), y: rng.between(-shift, shift) }
   view = View { center, radius: opening_radius }
-  Game { view, picture: Chart.of(view) }
+  Game { view, chart: Chart.of(view) }
 }
 
 pub fn Game.is_over(self) -> Bool { @turns.size == crops }
@@ -90,15 +90,9 @@ pub fn turns_of(side: Terrain) -> List<Int> {
   List.filled_by(crops / 2, round => 2 * round + if side is :sea { 0 } else { 1 })
 }
 
-pub fn Game.chart(self) -> Chart {
-  claim result.shows(@view)
-
-  @picture
-}
-
 pub fn Game.crop(edit self, choice: Choice) {
   require not @is_over()
-  claim @view == (old @view).crop((old self).chart().tile(choice))
+  claim @view == (old @view).crop((old @chart).tile(choice))
   claim @turns.size == old @turns.size + 1
   claim @purchases == old @purchases
 
@@ -108,11 +102,11 @@ pub fn Game.crop(edit self, choice: Choice) {
       Turn { view: old @view, side: old @mover(), choice, tile: Chart.of(old @view).tile(choice) },
     ]
 
-  tile = @picture.tile(choice)
+  tile = @chart.tile(choice)
   @turns.push(Turn { view: @view, side: @mover(), choice, tile })
   @view = @view.crop(tile)
-  @picture = @found[Int(choice)]?.chart else Chart.of(@view)
-  @found = [none, none, none]
+  @chart = @probes[Int(choice)]?.chart else Chart.of(@view)
+  @probes = [none, none, none]
 }
 
 // The final point is the center of the last crop.
@@ -177,7 +171,7 @@ pub fn Game.back_at(self, turn: Int) -> Game {
     view: @turns[turn].view,
     turns: copy @turns[..turn],
     purchases: @purchases.filter(paid => paid.turn < turn),
-    picture: Chart.of(@turns[turn].view),
+    chart: Chart.of(@turns[turn].view),
   }
 }
 
@@ -202,7 +196,7 @@ pub fn Game.buy_probe(edit self, choice: Choice) {
   if @has_paid_for(choice) { return }
   if @probes_left(@mover()) == 0 { fail NoProbesLeft {} }
   @purchases.push(Purchase { side: @mover(), turn: @turns.size, choice })
-  @found[Int(choice)] = probe(@view.crop(@picture.tile(choice)))
+  @probes[Int(choice)] = probe(@view.crop(@chart.tile(choice)))
 }
 
 // Says that all of a probe's findings are the land test of the points that they stand for.
@@ -246,7 +240,7 @@ pub spec fn Game.is_at_turn_start(self) -> Bool {
 pub fn Game.sight(self) -> Sight {
   claim result.side == @mover() and result.crops_left + @turns.size == crops
   claim result.probes_left == @probes_left(@mover())
-  claim result.chart == @chart()
+  claim result.chart == @chart and @chart.shows(@view)
   claim every choice: Choice { (result.probe(choice) is not none) == @has_paid_for(choice) }
 
   // On every turn, a probe tells the truth about the tile that its letter would crop to.
@@ -260,31 +254,31 @@ pub fn Game.sight(self) -> Sight {
     side: @mover(),
     crops_left: crops - @turns.size,
     probes_left: @probes_left(@mover()),
-    probes: @found,
-    chart: @picture,
+    probes: @probes,
+    chart: @chart,
   }
 }
 
 // What the other side has probed makes no difference to what a player sees.
-pub proof fn probes_are_private(one_game: Game, other_game: Game) {
-  require one_game.view == other_game.view and one_game.turns == other_game.turns
-  require one_game.purchases.filter(paid => paid.side == one_game.mover())
-    == other_game.purchases.filter(paid => paid.side == one_game.mover())
+pub proof fn probes_are_private(one_duel: Game, other_duel: Game) {
+  require one_duel.view == other_duel.view and one_duel.turns == other_duel.turns
+  require one_duel.purchases.filter(paid => paid.side == one_duel.mover())
+    == other_duel.purchases.filter(paid => paid.side == one_duel.mover())
 
-  claim one_game.sight() == other_game.sight()
+  claim one_duel.sight() == other_duel.sight()
 
-  spec side = one_game.mover()
-  spec own = one_game.purchases.filter(paid => paid.side == side)
+  spec side = one_duel.mover()
+  spec own = one_duel.purchases.filter(paid => paid.side == side)
 
-  // Both games count the player's probes from the same list.
-  prove one_game.purchases.count(paid => paid.side == side) == own.size
-  prove other_game.purchases.count(paid => paid.side == side) == own.size
+  // Both duels count the player's probes from the same list.
+  prove one_duel.purchases.count(paid => paid.side == side) == own.size
+  prove other_duel.purchases.count(paid => paid.side == side) == own.size
   prove every choice: Choice {
-    one_game.has_paid_for(choice) == own.has(Purchase { side, turn: one_game.turns.size, choice })
+    one_duel.has_paid_for(choice) == own.has(Purchase { side, turn: one_duel.turns.size, choice })
   }
 
   prove every choice: Choice {
-    other_game.has_paid_for(choice) == own.has(Purchase { side, turn: one_game.turns.size, choice })
+    other_duel.has_paid_for(choice) == own.has(Purchase { side, turn: one_duel.turns.size, choice })
   }
 }
 
@@ -297,14 +291,14 @@ pub spec fn Game.is_same_for(self, side: Terrain, other: Game) -> Bool {
 
 // A probe foretells the next picture. Its center is the verdict if that crop is the last, and
 // what's under a letter is the verdict if that letter is then chosen as the last.
-pub fn probes_never_lie(take game: Game, first: Choice, second: Choice) -> Bool {
-  require not game.is_over()
+pub fn probes_never_lie(take duel: Game, first: Choice, second: Choice) -> Bool {
+  require not duel.is_over()
   claim result
 
-  found = game.sight().probe(first) else return true
-  game.crop(first)
-  if game.chart() != found.chart { return false }
-  if game.is_over() { return game.winner() == found.center }
-  game.crop(second)
-  not game.is_over() or game.winner() == found.under(second)
+  found = duel.sight().probe(first) else return true
+  duel.crop(first)
+  if duel.chart != found.chart { return false }
+  if duel.is_over() { return duel.winner() == found.center }
+  duel.crop(second)
+  not duel.is_over() or duel.winner() == found.under(second)
 }

@@ -48,7 +48,7 @@ pub fn public_picture(duel: Game) -> Text {
   """
 
     Crop {made + 1} of {crops}, at {magnification(made)}. {duel.mover().title} to choose.
-    {draw.coarse(duel.chart())}
+    {draw.coarse(duel.chart)}
     """
 }
 
