@@ -1,4 +1,6 @@
 // The rules of the duel.
+part game_proofs
+
 import random
 import ./chart { Chart, Choice, columns, rows }
 import ./plane { Point, Terrain, one }
@@ -133,17 +135,6 @@ fn Game.has_paid_for(self, choice: Choice) -> Bool {
   @purchases.has(Purchase { side: @mover(), turn: @turns.size, choice })
 }
 
-// Returns the tiles that were probed on a turn, but only once the duel is over.
-pub fn Game.probed_on(self, turn: Int) -> List<Choice> {
-  require @is_over()
-  proved require @is_over()
-  claim every choice: Choice {
-    result.has(choice) == @purchases.any(paid => paid.turn == turn and paid.choice == choice)
-  }
-
-  @purchases.filter(paid => paid.turn == turn).map(paid => paid.choice)
-}
-
 // Returns the tiles that a side knows were probed on a turn. Until the duel is over, it knows only
 // of its own probes.
 pub fn Game.probes_known_to(self, side: Terrain, turn: Int) -> List<Choice> {
@@ -153,14 +144,13 @@ pub fn Game.probes_known_to(self, side: Terrain, turn: Int) -> List<Choice> {
     )
   }
 
-  if @is_over() { return @probed_on(turn) }
-  own = @purchases.filter(paid => paid.side == side)
-  own.filter(paid => paid.turn == turn).map(paid => paid.choice)
+  known = @purchases.filter(paid => paid.side == side or @is_over())
+  known.filter(paid => paid.turn == turn).map(paid => paid.choice)
 }
 
 // Returns the duel as it stood at the start of a turn, but only once it's over.
 pub fn Game.back_at(self, turn: Int) -> Game {
-  require @is_over() and 0 <= turn < crops
+  require 0 <= turn < crops
   proved require @is_over()
 
   // Earlier crops and their probes stand, and nothing is kept of the rest.
@@ -259,46 +249,9 @@ pub fn Game.sight(self) -> Sight {
   }
 }
 
-// What the other side has probed makes no difference to what a player sees.
-pub proof fn probes_are_private(one_duel: Game, other_duel: Game) {
-  require one_duel.view == other_duel.view and one_duel.turns == other_duel.turns
-  require one_duel.purchases.filter(paid => paid.side == one_duel.mover())
-    == other_duel.purchases.filter(paid => paid.side == one_duel.mover())
-
-  claim one_duel.sight() == other_duel.sight()
-
-  spec side = one_duel.mover()
-  spec own = one_duel.purchases.filter(paid => paid.side == side)
-
-  // Both duels count the player's probes from the same list.
-  prove one_duel.purchases.count(paid => paid.side == side) == own.size
-  prove other_duel.purchases.count(paid => paid.side == side) == own.size
-  prove every choice: Choice {
-    one_duel.has_paid_for(choice) == own.has(Purchase { side, turn: one_duel.turns.size, choice })
-  }
-
-  prove every choice: Choice {
-    other_duel.has_paid_for(choice) == own.has(Purchase { side, turn: one_duel.turns.size, choice })
-  }
-}
-
-// Says that two duels differ at most in what the other side has probed.
+// Says that two duels have had the same crops, and the same probes by this side.
 pub spec fn Game.is_same_for(self, side: Terrain, other: Game) -> Bool {
   @turns == other.turns
     and @purchases.filter(paid => paid.side == side)
       == other.purchases.filter(paid => paid.side == side)
-}
-
-// A probe foretells the next picture. Its center is the verdict if that crop is the last, and
-// what's under a letter is the verdict if that letter is then chosen as the last.
-pub fn probes_never_lie(take duel: Game, first: Choice, second: Choice) -> Bool {
-  require not duel.is_over()
-  claim result
-
-  found = duel.sight().probe(first) else return true
-  duel.crop(first)
-  if duel.chart != found.chart { return false }
-  if duel.is_over() { return duel.winner() == found.center }
-  duel.crop(second)
-  not duel.is_over() or duel.winner() == found.under(second)
 }

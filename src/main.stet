@@ -25,8 +25,9 @@ Options is cli.Cli { side as "--side", seed as "--seed N" }
 claim never uses Game.buy_probe except [computer_choice, player_choice]
 claim never uses Game.crop except [play_turn, look_back.rows]
 
-// During a duel, only a recap asks which tiles were probed, and only at the player's prompts.
-claim never uses Game.probes_known_to except [messages.recap]
+// The descent needs a finished duel. So during one, only a recap asks which tiles were probed, and
+// only at the player's prompts.
+claim never uses Game.probes_known_to except [messages.recap, messages.descent]
 claim never uses messages.recap except [player_choice, next_try]
 
 // Nothing that's printed between turns can count probes.
@@ -304,13 +305,13 @@ fn play_tries(take duel: Game, take player: Terrain) {
 
   // What's told, looked back on, recapped and taken back is the duel that was just played, from the
   // side that played it.
-  claim before messages.descent(told) { last play(played, _, _) returned _ and told == played }
+  claim before messages.descent(told, _) { last play(played, _, _) returned _ and told == played }
   claim before next_try(finished, _, _, _) {
-    last messages.descent(told) returned _ and told == finished
+    last messages.descent(told, _) returned _ and told == finished
   }
 
   claim before Game.back_at(finished, _) {
-    last messages.descent(told) returned _ and told == finished
+    last messages.descent(told, _) returned _ and told == finished
   }
 
   claim before look_back.rows(_, side) {
@@ -324,7 +325,7 @@ fn play_tries(take duel: Game, take player: Terrain) {
   var input = io.stdin(), try_number = 1
   loop {
     winner = play(edit duel, player, edit input) else return Console.print(messages.unfinished)
-    Console.print(messages.descent(duel))
+    Console.print(messages.descent(duel, player))
     Console.print(messages.verdict(winner, player))
 
     looking_back = messages.looking_back(look_back.rows(duel, player), winner == player, try_number)

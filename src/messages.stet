@@ -131,12 +131,13 @@ fn sharp_picture(view: View, highlight: draw.Highlight) -> Text {
 }
 
 // Tells the story of a finished duel, with each picture drawn sharper and the probes made known.
-pub fn descent(duel: Game) -> Text {
+pub fn descent(duel: Game, player: Terrain) -> Text {
   proved require duel.is_over()
 
   var text = "\nTHE DESCENT\n"
   for index, turn in duel.turns {
-    text.add("\n{magnification(index)}: {turn_played(turn, duel.probed_on(index))}\n")
+    probed = duel.probes_known_to(player, index)
+    text.add("\n{magnification(index)}: {turn_played(turn, probed)}\n")
     text.add("{sharp_picture(turn.view, :outline(turn.tile))}\n")
   }
 

@@ -44,7 +44,8 @@ test "a probe on the last turn draws the tile around the final point" {
 test "the descent draws each turn's own view, and outlines the tile that was chosen" {
   choices = [Choice.c, :a, :a, :b, :b, :c, :c, :b]
   (duel, final_square) = after_crops(5, choices)
-  pictures = descent(duel).split_text(".\n+").list()[1..].map(rest => "+{rest.cut_text("\n\n").0}")
+  pictures =
+    descent(duel, :land).split_text(".\n+").list()[1..].map(rest => "+{rest.cut_text("\n\n").0}")
   expect pictures.size == 9
   for turn, choice in choices {
     expect pictures[turn] == after_crops(5, choices[..turn]).1.outlined(choice)
