@@ -9,7 +9,7 @@ pub type Command<M> = move(M) | look | recap | help | quit
 
 pub trait Move { from_words(words: [Str], player: Terrain) -> Self? }
 
-pub fn parse<M: Move + Owned>(line: [u8], player: Terrain) -> Command<M>? {
+pub fn parse<M: Move + Plain>(line: [u8], player: Terrain) -> Command<M>? {
   text = (try line.utf8()).lower_ascii()
   words = text.words().list()
   match words {

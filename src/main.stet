@@ -1,12 +1,14 @@
 // Land or Sea Zoom: a cropping duel on a fractal coastline.
 import cli
 import io
+import ./command
 import ./computer_turn { computer_choice }
 import ./game { Game }
 import ./look_back
 import ./messages
 import ./plane { Terrain }
 import ./player_turn { player_choice }
+import ./prompt { ask }
 import ./tries { play_tries }
 import ./turns
 
@@ -23,10 +25,15 @@ Options is cli.Cli { side as "--side", seed as "--seed N" }
 claim never uses Game.buy_probe except [computer_choice, player_choice]
 claim never uses Game.crop except [turns.play_turn, look_back.rows]
 
+// No line is read or parsed anywhere else, so the claims on `ask` cover all that's typed.
+claim never uses io.Reader.read_line except [ask]
+claim never uses command.parse except [ask]
+claim never uses ask except [player_choice, tries.next_try]
+
 // The descent needs a finished duel. So during one, only a recap asks which tiles were probed, and
 // only at the player's prompts.
 claim never uses Game.probes_known_to except [messages.recap, messages.descent]
-claim never uses messages.recap except [player_choice, tries.next_try]
+claim never uses messages.recap except [ask]
 
 // Nothing that's printed between turns can count probes.
 claim never uses Game.probes_left except [turns.play_turn, look_back.rows]

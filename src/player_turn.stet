@@ -1,10 +1,9 @@
 // The player's turn in a duel.
 import io
-import system
 import ./chart { Choice }
-import ./command
 import ./game { Game }
 import ./messages
+import ./prompt { Prompt, ask }
 import ./sight { Action }
 
 // How many different tiles have been paid for so far, on the turn that a claim is about.
@@ -15,7 +14,7 @@ pub spec fn tiles_paid_for() -> Int {
 }
 
 // Plays up to the crop, and returns it, or none if the player leaves.
-pub fn player_choice(edit duel: Game, edit input: io.Reader) -> Choice? {
+pub fn player_choice(edit duel: Game, picture: Str, edit input: io.Reader) -> Choice? {
   proved require duel.is_at_turn_start()
   claim duel.view == old duel.view and duel.turns == old duel.turns
   claim duel.probes_left(duel.mover().other()) == (old duel).probes_left(duel.mover().other())
@@ -25,14 +24,22 @@ pub fn player_choice(edit duel: Game, edit input: io.Reader) -> Choice? {
   claim duel.probes_left(duel.mover()) == probes_at_start - tiles_paid_for()
   claim before messages.prompt(left) { left == probes_at_start - tiles_paid_for() }
 
-  // A probe or a crop is made only when the latest line asked for it, so a mistyped one is free.
+  // A probe or a crop is made only when the player has just asked for it.
   claim before Game.buy_probe(_, choice) {
-    last command.parse<Action> returned typed and typed == :move(:probe(choice))
+    last ask<Action> returned move and move == :probe(choice)
   }
 
-  claim if succeeds and result is some(choice) {
-    last command.parse<Action> returned typed and typed == :move(:crop(choice))
+  claim if succeeds {
+    last ask<Action> returned move
+      and move == if result is some(choice) { some(Action.crop(choice)) } else { none }
   }
+
+  // They're asked again only after a probe.
+  claim before ask<Action>(_, _, _, _) {
+    if ask<Action> called { last ask<Action> returned some(:probe(_)) }
+  }
+
+  claim if fails { ask<Action> failed _ }
 
   // Only a probe changes the duel, so a recap can't.
   claim if Game.buy_probe never called { duel == old duel }
@@ -45,27 +52,6 @@ pub fn player_choice(edit duel: Game, edit input: io.Reader) -> Choice? {
   // Nothing that's shown here can be made from the computer's count of probes.
   claim before Game.probes_left(_, side) { side == old duel.mover() }
 
-  // A line that asks for a crop always ends the turn.
-  claim before io.Reader.read_line(_, _) {
-    not last command.parse<Action> returned some(:move(:crop(_)))
-  }
-
-  // Every line is read whole, however long, and none is passed over.
-  claim before io.Reader.read_line(_, max_bytes) {
-    max_bytes == system.no_limit
-      and io.Reader.read_line.calls.size == command.parse<Action>.calls.size
-  }
-
-  claim before command.parse<Action>(line, _) {
-    last io.Reader.read_line returned some(typed) and typed == line
-  }
-
-  // Nor does a mistyped line end the duel.
-  claim if fails { io.Reader.read_line failed _ }
-  claim if succeeds and result is none {
-    last io.Reader.read_line returned none or last command.parse<Action> returned some(:quit)
-  }
-
   loop {
     invariant duel.probes_left(duel.mover().other()) == (old duel).probes_left(duel.mover().other())
     invariant duel.probes_left(duel.mover()) == probes_at_start - tiles_paid_for()
@@ -73,15 +59,11 @@ pub fn player_choice(edit duel: Game, edit input: io.Reader) -> Choice? {
       (duel.sight().probe(choice) is not none) == (Game.buy_probe(_, choice) returned _)
     }
 
-    Console.print(messages.prompt(duel.probes_left(duel.mover())))
-    match command.parse<Action>(try input.read_line(), duel.mover()) {
-      some(:move(:crop(choice))) => return choice
-      some(:move(:probe(choice))) => Console.print(probe_for_player(edit duel, choice))
-      some(:look) => Console.print(messages.public_picture(duel))
-      some(:recap) => Console.print(messages.recap(duel, duel.mover()))
-      some(:help) => Console.print(messages.help)
-      some(:quit) => return none
-      none => Console.print(messages.not_understood_on_turn)
+    question = messages.prompt(duel.probes_left(duel.mover()))
+    prompt = Prompt { question, look: picture, not_understood: messages.not_understood_on_turn }
+    match try ask<Action>(prompt, duel, duel.mover(), edit input) {
+      :crop(choice) => return choice
+      :probe(choice) => Console.print(probe_for_player(edit duel, choice))
     }
   }
 }

@@ -1,52 +1,32 @@
 // The run of tries: each duel, its finish, and the retry or swap that leads to the next.
 import io
-import system
 import ./command { NextTry }
 import ./game { Game }
 import ./look_back
 import ./messages
 import ./plane { Terrain }
+import ./prompt { Prompt, ask }
 import ./turns { play }
 
 // Shows the look-back, and returns the try that the player asks for, or none if they leave.
 fn next_try(duel: Game, looking_back: Str, player: Terrain, edit input: io.Reader) -> NextTry? {
-  // There's another try only when the latest line asked for it, and such a line always gets one.
-  claim if succeeds and result is some(next) {
-    last command.parse<NextTry> returned typed and typed == :move(next)
+  // The player is asked once, about this duel, and their answer stands.
+  claim before ask<NextTry>(_, asked, side, _) {
+    not ask<NextTry> called and asked == duel and side == player
   }
 
-  claim before io.Reader.read_line(_, _) { not last command.parse<NextTry> returned some(:move(_)) }
-
-  // Every line is read whole, and none is passed over.
-  claim before io.Reader.read_line(_, max_bytes) {
-    max_bytes == system.no_limit
-      and io.Reader.read_line.calls.size == command.parse<NextTry>.calls.size
-  }
-
-  claim before command.parse<NextTry>(line, side) {
-    side == player and last io.Reader.read_line returned some(typed) and typed == line
-  }
-
-  claim before messages.recap(recapped, side) { recapped == duel and side == player }
-
-  // A mistyped line doesn't end the program.
-  claim if fails { io.Reader.read_line failed _ }
-  claim if succeeds and result is none {
-    last io.Reader.read_line returned none or last command.parse<NextTry> returned some(:quit)
-  }
+  claim if succeeds { last ask<NextTry> returned move and move == result }
+  claim if fails { ask<NextTry> failed _ }
 
   Console.print(looking_back)
-  loop {
-    Console.print(messages.what_next(player))
-    match command.parse<NextTry>(try input.read_line(), player) {
-      some(:move(next)) => return next
-      some(:look) => Console.print(looking_back)
-      some(:recap) => Console.print(messages.recap(duel, player))
-      some(:help) => Console.print(messages.help)
-      some(:quit) => return none
-      none => Console.print(messages.not_understood_after_duel)
-    }
+  question = messages.what_next(player)
+  prompt = Prompt {
+    question,
+    look: looking_back,
+    not_understood: messages.not_understood_after_duel,
   }
+
+  ask<NextTry>(prompt, duel, player, edit input)
 }
 
 // Plays one try after another, until the player leaves.

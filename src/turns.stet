@@ -22,7 +22,7 @@ fn play_turn(edit duel: Game, player: Terrain, edit input: io.Reader) -> Bool {
   }
 
   // The player is never asked on the computer's turn, where a recap would name its probes.
-  claim before player_choice(asked, _) { asked.mover() == player }
+  claim before player_choice(asked, _, _) { asked.mover() == player }
 
   // Whatever the player probes, it leads to the position that a look-back takes it to.
   claim if succeeds and result {
@@ -69,13 +69,14 @@ fn play_turn(edit duel: Game, player: Terrain, edit input: io.Reader) -> Bool {
 
   claim never uses Stdout except [Console.print]
 
-  Console.print(messages.public_picture(duel))
+  picture = messages.public_picture(duel)
+  Console.print(picture)
   side = duel.mover()
 
   // The computer's count could give away what it found, so only the player's probes are counted.
   probes_before = duel.probes_left(player)
   choice = if side == player {
-    player_choice(edit duel, edit input) else return false
+    player_choice(edit duel, picture, edit input) else return false
   } else {
     computer_choice(edit duel)
   }
