@@ -2,7 +2,32 @@
 import ./chart { Choice }
 import ./computer
 import ./game { Game }
+import ./messages
 import ./position { position_of }
+
+// Plays the turn where the player can see it.
+pub fn play_computer_turn(edit duel: Game) {
+  // All that it shows is the public picture, its side and its letter.
+  claim {
+    lines = Console.print.calls
+    lines.size == 2
+      and lines[0].args.t == messages.public_picture(old duel)
+      and duel.turns.last() is some(turn)
+      and lines[1].args.t == "{turn.side.title} crops to {turn.choice.letter}."
+  }
+
+  claim never uses Stdout except [Console.print]
+
+  // It costs the player nothing.
+  spec player = (old duel).mover().other()
+  claim duel.probes_left(player) == (old duel).probes_left(player)
+
+  Console.print(messages.public_picture(duel))
+  side = duel.mover()
+  choice = computer_choice(edit duel)
+  duel.crop(choice)
+  Console.print(messages.crop_made(side, choice))
+}
 
 // Plays up to the crop, and returns it. It can use no port, so it can't give a probe away.
 pub fn computer_choice(edit duel: Game) -> Choice uses nothing {

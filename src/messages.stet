@@ -76,9 +76,11 @@ pub fn findings(choice: Choice, found: Probe, crops_left: Int) -> Text {
   "{heading}\n{draw.coarse(found.chart)}\n{summary}"
 }
 
-// This says how many probes the player used, but never where or what they found.
-pub fn crop_made(side: Terrain, probes_used: Int, choice: Choice) -> Text {
-  if probes_used == 0 { return "{side.title} crops to {choice.letter}." }
+pub fn crop_made(side: Terrain, choice: Choice) -> Text { "{side.title} crops to {choice.letter}." }
+
+// Only the player's crop has a count of probes. The computer's could give away what it found.
+pub fn player_crop_made(side: Terrain, probes_used: Int, choice: Choice) -> Text {
+  if probes_used == 0 { return crop_made(side, choice) }
   "{side.title} uses {probes_used.with_noun("probe", "probes")}, and crops to {choice.letter}."
 }
 

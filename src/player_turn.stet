@@ -7,14 +7,52 @@ import ./prompt { Prompt, ask }
 import ./sight { Action }
 
 // How many different tiles have been paid for so far, on the turn that a claim is about.
-pub spec fn tiles_paid_for() -> Int {
+spec fn tiles_paid_for() -> Int {
   Int(Game.buy_probe(_, :a) returned _)
     + Int(Game.buy_probe(_, :b) returned _)
     + Int(Game.buy_probe(_, :c) returned _)
 }
 
+// Returns false if the player leaves.
+pub fn play_player_turn(edit duel: Game, edit input: io.Reader) -> Bool {
+  proved require duel.is_at_turn_start()
+  spec player = (old duel).mover()
+
+  // The player is charged for just the tiles that they probe, and every count that they see is
+  // true.
+  claim duel.probes_left(player) == (old duel).probes_left(player) - tiles_paid_for()
+  claim before messages.prompt(left) { left == (old duel).probes_left(player) - tiles_paid_for() }
+  claim before messages.player_crop_made(_, used, _) { used == tiles_paid_for() }
+
+  // Nothing that's shown could be changed by the computer's probes.
+  claim before Console.print(text) {
+    text == messages.public_picture(old duel)
+      or text == messages.help
+      or text == messages.not_understood_on_turn
+      or (last probe_for_player returned shown and text == shown)
+      or (last messages.recap returned shown and text == shown)
+      or (last messages.prompt returned shown and text == shown)
+      or (last messages.player_crop_made returned shown and text == shown)
+  }
+
+  claim never uses Stdout except [Console.print]
+  claim before Game.probes_left(_, side) { side == player }
+  claim before messages.recap(recapped, side) {
+    recapped.turns == old duel.turns and side == player
+  }
+
+  picture = messages.public_picture(duel)
+  Console.print(picture)
+  side = duel.mover()
+  probes_before = duel.probes_left(side)
+  choice = player_choice(edit duel, picture, edit input) else return false
+  duel.crop(choice)
+  Console.print(messages.player_crop_made(side, probes_before - duel.probes_left(side), choice))
+  true
+}
+
 // Plays up to the crop, and returns it, or none if the player leaves.
-pub fn player_choice(edit duel: Game, picture: Str, edit input: io.Reader) -> Choice? {
+fn player_choice(edit duel: Game, picture: Str, edit input: io.Reader) -> Choice? {
   proved require duel.is_at_turn_start()
   claim duel.view == old duel.view and duel.turns == old duel.turns
   claim duel.probes_left(duel.mover().other()) == (old duel).probes_left(duel.mover().other())
@@ -43,14 +81,6 @@ pub fn player_choice(edit duel: Game, picture: Str, edit input: io.Reader) -> Ch
 
   // Only a probe changes the duel, so a recap can't.
   claim if Game.buy_probe never called { duel == old duel }
-
-  // A recap is of this duel's crops, as the player whose turn it is knows them.
-  claim before messages.recap(recapped, side) {
-    recapped.turns == old duel.turns and side == old duel.mover()
-  }
-
-  // Nothing that's shown here can be made from the computer's count of probes.
-  claim before Game.probes_left(_, side) { side == old duel.mover() }
 
   loop {
     invariant duel.probes_left(duel.mover().other()) == (old duel).probes_left(duel.mover().other())

@@ -1,10 +1,9 @@
 // One duel, played a turn at a time.
 import io
-import ./computer_turn { computer_choice }
+import ./computer_turn { computer_choice, play_computer_turn }
 import ./game { Game }
-import ./messages
 import ./plane { Terrain }
-import ./player_turn { player_choice, tiles_paid_for }
+import ./player_turn { play_player_turn }
 import ./position { position_of }
 
 // Returns false if the player leaves.
@@ -15,14 +14,21 @@ fn play_turn(edit duel: Game, player: Terrain, edit input: io.Reader) -> Bool {
   claim duel.turns.size == old duel.turns.size + if succeeds and result { 1 } else { 0 }
   claim before Game.crop(_, choice) {
     if old duel.mover() == player {
-      last player_choice returned chosen and chosen == choice
+      last player_turn.player_choice returned chosen and chosen == choice
     } else {
       last computer_choice returned chosen and chosen == choice
     }
   }
 
-  // The player is never asked on the computer's turn, where a recap would name its probes.
-  claim before player_choice(asked, _, _) { asked.mover() == player }
+  // It's just that side's turn, played once. So the player is never asked on the computer's turn,
+  // where a recap would name its probes.
+  claim play_player_turn.calls.size + play_computer_turn.calls.size == 1
+  claim before play_player_turn(start, _) { start == old duel and start.mover() == player }
+  claim before play_computer_turn(start) { start == old duel and start.mover() != player }
+  claim if succeeds {
+    (last play_player_turn(left, _) returned _ and duel == left)
+      or (last play_computer_turn(left) returned _ and duel == left)
+  }
 
   // Whatever the player probes, it leads to the position that a look-back takes it to.
   claim if succeeds and result {
@@ -33,56 +39,12 @@ fn play_turn(edit duel: Game, player: Terrain, edit input: io.Reader) -> Bool {
         == if turn.side == player { start.after_crop(turn.choice) } else { start.after_answer() }
   }
 
-  // The player is charged for their own probes and no others, and their crop says how many.
-  claim duel.probes_left(player)
-    == (old duel).probes_left(player)
-      - if old duel.mover() == player { tiles_paid_for() } else { 0 }
-
-  claim before messages.prompt(left) { left == (old duel).probes_left(player) - tiles_paid_for() }
-  claim before messages.crop_made(_, used, _) {
-    if old duel.mover() == player { used == tiles_paid_for() }
-  }
-
   // It's cut short only if the player leaves, or their input fails.
-  claim if succeeds and not result { last player_choice returned none }
-  claim if fails { player_choice failed _ }
+  claim if succeeds and not result { last player_turn.player_choice returned none }
+  claim if fails { player_turn.player_choice failed _ }
 
-  // All that the computer's turn shows is the public picture, its side and its letter.
-  claim if old duel.mover() != player {
-    lines = Console.print.calls
-    lines.size == 2
-      and lines[0].args.t == messages.public_picture(old duel)
-      and duel.turns.last() is some(turn)
-      and lines[1].args.t == "{turn.side.title} crops to {turn.choice.letter}."
-  }
-
-  // Nor does the player's turn show anything that the computer's probes could change.
-  claim before Console.print(text) {
-    text == messages.public_picture(old duel)
-      or text == messages.help
-      or text == messages.not_understood_on_turn
-      or (last player_turn.probe_for_player returned shown and text == shown)
-      or (last messages.recap returned shown and text == shown)
-      or (last messages.prompt returned shown and text == shown)
-      or (last messages.crop_made returned shown and text == shown)
-  }
-
-  claim never uses Stdout except [Console.print]
-
-  picture = messages.public_picture(duel)
-  Console.print(picture)
-  side = duel.mover()
-
-  // The computer's count could give away what it found, so only the player's probes are counted.
-  probes_before = duel.probes_left(player)
-  choice = if side == player {
-    player_choice(edit duel, picture, edit input) else return false
-  } else {
-    computer_choice(edit duel)
-  }
-
-  duel.crop(choice)
-  Console.print(messages.crop_made(side, probes_before - duel.probes_left(player), choice))
+  if duel.mover() == player { return play_player_turn(edit duel, edit input) }
+  play_computer_turn(edit duel)
   true
 }
 
@@ -108,7 +70,7 @@ pub fn play(edit duel: Game, player: Terrain, edit input: io.Reader) -> Terrain?
   claim if fails { play_turn failed _ }
 
   // Nothing is shown between turns, or on standard error.
-  claim never uses Stdout except [play_turn]
+  claim never uses Stdout except [play_player_turn, play_computer_turn]
   claim never uses Log
 
   while not duel.is_over() {
