@@ -144,8 +144,14 @@ pub fn Game.probes_known_to(self, side: Terrain, turn: Int) -> List<Choice> {
     )
   }
 
-  known = @purchases.filter(paid => paid.side == side or @is_over())
-  known.filter(paid => paid.turn == turn).map(paid => paid.choice)
+  // During the duel, even their order depends on nothing but that side's own probes.
+  claim if not @is_over() {
+    own = @purchases.filter(paid => paid.side == side)
+    result == own.filter(paid => paid.turn == turn).map(paid => paid.choice)
+  }
+
+  known = @purchases.filter(paid => paid.turn == turn and (paid.side == side or @is_over()))
+  known.map(paid => paid.choice)
 }
 
 // Returns the duel as it stood at the start of a turn, but only once it's over.

@@ -91,9 +91,9 @@ fn listed(items: [Str], conjunction: Str) -> Text {
 }
 
 fn turn_played(turn: Turn, probed: [Choice]) -> Text {
-  letters = probed.map(choice => choice.letter)
-  probing = if letters.is_empty() { "" } else { " probed {listed(letters, "and")}, then" }
-  "{turn.side.title}{probing} cropped to {turn.choice.letter}."
+  if probed.is_empty() { return "{turn.side.title} cropped to {turn.choice.letter}." }
+  letters = listed(probed.map(choice => choice.letter), "and")
+  "{turn.side.title} probed {letters}, then cropped to {turn.choice.letter}."
 }
 
 // Lists the crops so far, with just the probes that the player may know of.
