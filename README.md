@@ -1,48 +1,68 @@
 # Land or Sea Zoom
 
-A cropping duel against the computer, on the coast of the Mandelbrot set. Sea and Land take turns to
-crop a coarse picture to one of its three lettered tiles. After eight crops, the point under the last
-letter chosen is tested, and the side that it lies on wins. Each side has three probes for the whole
-duel, which show a tile in finer detail to that side alone. The finish redraws the whole descent in
-sharper detail.
+This is a short game for the terminal, in which you duel the computer on the coast of the Mandelbrot
+set. One of you is Sea and the other is Land. You take turns to zoom in, by cropping a coarse
+picture to one of its three lettered tiles. Sea crops first, and Land makes the eighth and last
+crop. The point under that last letter is then tested, and the side that it lies on wins.
 
-    +-----------+-----------+-----------+
-    |###########|###########|#::......  |
-    |###########|###########|#::......  |
-    |####[A]####|####[B]:::#|##:::...   |     # is land
-    |:##########|##::::::..:|.:::...    |     : and . are shallow sea
-    |:::::######|:::..:.....|.....      |
-    +-----------+-----------+-----------+
-    |..::#######|::.........|...        |
-    |..:::#####:|:::........|           |
-    |...:[C]:#::|........   |           |
+The coast is much finer than the picture, so each side has three probes for the whole duel. A probe
+shows a tile in more detail, to that side alone.
 
-## Playing
+## Playing a duel
+
+Build the game, and start it:
 
     stet build
-    tmp/main                       # play Land, who crops last
-    tmp/main --side sea --seed 5   # play Sea, who crops first, from a repeatable opening
+    tmp/main --seed 10
 
-Type `a`, `b` or `c` to crop, or `probe a` to look first. There are also `look`, `help` and `quit`.
-The prompt counts your own probes. Until the duel is over, you aren't told how many the computer has
-used.
+You play Land, unless you add `--side sea`. Sea is the harder side: against itself, the computer
+wins about three duels in five as Land. The seed picks the opening. If you leave it out, the opening
+is random, and its seed is printed so that you can play it again.
 
-`recap` lists the duel's crops so far, on your turn or after the duel. It names the tiles that you
-probed, but those that the computer probed only once the duel is over.
+The game prints its rules and the computer's first crop, and then it's your turn. In a picture, `#`
+is land and all else is sea, which is dotted where it's shallow.
+
+    Crop 2 of 8, at x3. Land to choose.
+    +-----------+-----------+-----------+
+    |           |           |           |
+    |           |           |           |
+    |           |           |           |
+    |           |           |   ......  |
+    |           |           |....::.....|
+    +-----------+-----------+-----------+
+    |           |         ..|.....:::.::|
+    |           |       ....|.....:::::.|
+    |           |     ......|..::[A]#:::|
+    |           |   ........|:::::####::|
+    |          .|...........|.:::######:|
+    +-----------+-----------+-----------+
+    |      .....|...:.....::|::::######:|
+    | ..........|:::::::::::|::#########|
+    |...........|:::#[B]:###|####[C]####|
+    |..........:|::::#######|###########|
+    |........:::|::#########|###########|
+    +-----------+-----------+-----------+
+    Crop to a, b or c, or probe one first (3 probes left).
+
+Type `probe a`. The game draws the picture that a crop to A would give, and says what it found:
+
+    Its center is sea.
+    Under the letters that would come next: A sea, B land, C land.
+    Crop to a, b or c, or probe one first (2 probes left).
+
+Type `a` to crop there, and `b` on your next turn. Then type `recap` to list the crops so far:
 
     RECAP
     Crop 1: Sea cropped to A.
-    Crop 2: Land probed B, then cropped to A.
+    Crop 2: Land probed A, then cropped to A.
     Crop 3: Sea cropped to A.
+    Crop 4: Land cropped to B.
+    Crop 5: Sea cropped to A.
 
-The computer estimates each tile's chance of winning, and probes where the answer is likeliest to
-change its choice. It keeps two probes for its last turn, and spends the third only on a close call.
-Against itself, it wins about three duels in five as Land, so Sea is the harder side to play.
+Type `c`, and then `a`, to finish the duel. The game redraws the whole descent in sharper detail,
+with both sides' probes named, and ends like this:
 
-## Looking back
-After the verdict, a look-back counts the ways that you could have beaten the computer after each
-letter. A way is one letter on each of your later turns, with the computer answering as it really
-would.
+    The final point is sea. The computer wins.
 
     LOOKING BACK: the ways to beat the computer after each letter
     Crop 2: A 6, B 8, C 3, out of 27 each. You chose A.
@@ -50,103 +70,59 @@ would.
     Crop 6: A 0, B 0, C 0, out of 3 each. You chose C.
     Crop 8: A 0, B 0, C 0, out of 1 each. You chose A.
     Your last chance was crop 4.
+    Type retry 2, 4, 6 or 8, or swap, or quit.
 
-Then `retry 4` plays on again from your crop 4. Earlier crops and their probes stand, and both sides
-get the later probes back. Or `swap` plays the same opening as the other side. You can try as often
-as you like.
+This look-back counts the ways that you could have won after each letter. A way is one letter on
+each of your later turns, with the computer answering as it really would.
+
+Type `retry 4` to play on again from your crop 4, and then `c`, `a` and `a`, which win. In a retry,
+the earlier crops and their probes stand, and both sides get back the probes that they used from
+that crop on. You could instead type `swap`, to play the same opening afresh as the other side. You
+can try as often as you like.
+
+At either prompt you can type `recap`, `help` or `quit`, or `look` to see the picture or the
+look-back again.
 
 ## What's proved
-The coast
-- The land test is the squaring formula in whole numbers, and never overflows.
-- Each cell of a picture is the land test of that cell's middle. In the coarse picture, the letters
-  are on three different tiles, and each covers just three cells, around its tile's center.
 
-The duel
-- A crop is the ninth that its letter is on. It lies wholly inside every earlier picture, and so
-  does the final point.
-- The sides take turns, and after eight crops the winner is what the land test says of the final
-  point.
-- Each turn is recorded with the view, side, letter and tile that were played, and each recorded
-  tile is the view that came next.
+`stet prove` checks these for every seed and all that you could type, in a retry or a swap too.
 
-Probes
-- On every turn, a probe's picture, its center and what's under its letters are the land test of
-  those points. If you crop to that tile, its picture is the next one. On crop 7, what's under a
-  letter is the verdict if that letter is chosen last. On crop 8, the center is the verdict.
-- In each duel, nobody is charged for more than three probes, or twice for the same one. A new one
-  costs its buyer one, and a repeat or a refusal costs nothing.
-- The count that your prompt is made from is always three, less the probes that you've paid for in
-  this duel, counting those that stand after a retry. Nothing else that you type changes it, and nor
-  does the computer's turn. The count in the line for your crop is how many you paid for on that
-  turn.
-- What the game hands a player on their turn is the public picture, their own count of probes, and
-  just the probes that they paid for on that turn. The other side's probes make no difference to it.
-- The findings that are drawn for you are those of the tile that you paid for, and you're never
-  refused while you have a probe left.
-- The public picture and its heading are the same whatever either side has probed.
-- The computer's turn prints just two things: the public picture, and a line such as "Sea crops to
-  A.", with nothing but its side and its letter.
-- Your turn prints just the public picture, your prompt, what your probes found, a recap, the line
-  for your crop, the help and refusals. Nothing is printed between turns.
-- Until the duel is over, only a recap can list probed tiles, and it's given just yours.
+- **The coast.** The land test is the squaring formula in whole numbers, and never overflows. It
+  gives every cell of a picture, every finding of a probe and the verdict, so a probe never lies.
+- **The crops.** The sides take turns. Each crop is the ninth of the picture that its letter is on,
+  so it lies inside all the earlier ones.
+- **The cost of probes.** Nobody pays for more than three in a duel, or twice for the same one. You
+  are never refused while you have one left, and the counts in your prompt and your crop are true.
+- **Privacy.** Until the duel is over, nothing that's printed depends on the computer's probes,
+  except through the letters that it crops to. The computer chooses from just the public picture and
+  its own probes, with no use of the land test or of chance, and it can't think forever.
+- **Your lines.** Each is read whole. You crop, probe or try again only when your latest line is
+  read as asking for that. Any other line is free, and only quitting, or the input's ending or
+  failing, takes you out of the game.
+- **Recaps and look-backs.** A recap lists this duel's crops in order, with their sides and letters.
+  Each count in a look-back is exactly how many of those ways win in a retry, whatever you probe.
+  Nothing is looked back on or taken back until the duel is over, and a retry keeps just the crops
+  and probes from before its turn.
 
-Moves
-- Each of the computer's probes and crops is chosen from what it's handed, with no use of the land
-  test, chance or input. It never asks for a probe that it can't pay for or already has, and it
-  can't think forever.
-- Each line that you type is read whole. You probe or crop only when your latest line is read as
-  that very move, and a crop that you ask for ends your turn. Any other line costs nothing, and only
-  quitting, or the input's ending or failing, takes you out of the duel.
-
-Recaps
-- A recap has a line for each of the duel's crops, in order. Each begins with the crop's number and
-  side, and ends with the letter that was played.
-- Until the duel is over, a recap's text is the same however many tiles the computer has probed,
-  and whichever they were.
-- A recap costs neither a turn nor a probe, and leaves the picture and the crops as they were. On a
-  turn when you don't probe, it changes nothing at all.
-
-Looking back, and trying again
-- A look-back has a row for each of your four crops, with the letter that you chose. Each count is
-  exactly how many of that letter's ways win, from the duel that a retry there would start with.
-- A turn in play leads to the same picture as that turn in a look-back, and leaves the computer the
-  same number of probes, whatever you probe.
-- A retry keeps just the crops and probes from before its turn, and a swap keeps none and changes
-  your side. All that's proved of a duel holds for them too, so the probes that stand count toward
-  the three, and the computer is handed nothing else from a look-back or an earlier try.
-- Nothing is looked back on or taken back until the duel is over. Then the descent, a recap, the
-  look-back and a retry are all of the duel that you just played.
-- Another try starts exactly when your latest line is read as a retry or a swap. At that prompt too,
-  each line is read whole, and only quitting, or the input's ending or failing, takes you out.
-
-The proofs have these gaps:
-- They stop short of the screen. They cover the cells, findings, winner, counts and recap lines that
-  the game works out, and which texts a turn may print. They don't cover how those are drawn or
-  worded, apart from the computer's crop, or what the words that you type mean.
-- They say nothing of a run that panics. Only the land test and the cropping and sampling of views
-  are proved not to.
-
-## What's checked as it runs
-No crop or probe is made after the eighth crop, a retry goes back to one of the eight, and the
-indexes and arithmetic of charting, drawing and the computer's odds stay in range. A slip there
-would stop the program with a panic.
+The proofs have two gaps. They stop short of the screen: they cover what the game works out and
+which texts a turn may print, but not how most of those are drawn or worded, or what the words that
+you type mean. And they say nothing of a run that panics. Only the land test and the cropping and
+sampling of pictures are proved not to. Other indexes and arithmetic, and that no move or retry
+falls outside the eight crops, are checked as the game runs, where a slip would stop it.
 
 ## What's only tested
-- The rest of what's printed, including the wording of the headings and the prompt, a probe's
-  picture, the descent, the look-back's last line and the lines that begin a try. Whole duels,
-  recaps, retries and swaps, with generated seeds and input, are compared character for character
-  with a plain model (src/model.tests and src/model_duel.tests). The model takes the opening, the
-  help and error texts, and the computer's judgment from the program, so it doesn't check those.
-- That `recap` prints its lines under their heading, and how each line names its probes.
-- That a look-back takes under a second.
-- That each probe you ask for is shown.
-- That every line that's printed fits in 80 columns.
-- Which lines are read as which commands, so that only your own crops can be retried, and the
-  options, the seed and the exit codes.
-- The numbers themselves: 500 rounds, eight crops and three probes. The proofs use the program's own
-  constants.
-- The land test agrees with the textbook formula in floating point, on a grid across the island.
-- Which three tiles are open, and that no public picture gives away the final point.
-- That the computer ignores how long each sea cell of the public picture took to escape. It's handed
-  those counts, where you see only three shades.
-- The computer's judgment: it never misses a sure win on its last turn, and usually beats guessing.
+
+`stet test --scripts` checks these on examples and on generated duels.
+
+- All that's printed is compared with a plain model, which covers the drawing, the wording, the
+  probes that a recap names, and that each probe you ask for is shown. Every line fits in 80
+  columns. The model borrows the opening, the help, one error text and the computer's judgment from
+  the program, so those are compared with fixed examples instead.
+- Lines are read as the right commands, so only your own crops can be retried. The options, the seed
+  and the exit codes work, and a look-back takes under a second.
+- There are 500 rounds, eight crops and three probes, where the proofs use the program's constants.
+  The land test agrees with the textbook formula in floating point, on a grid across the island.
+- The right three tiles are open, and no public picture gives away the final point.
+- The computer never misses a sure win on its last turn, and usually beats guessing. It ignores how
+  long each sea cell of the public picture took to escape, though it's handed those counts and you
+  see only three shades.
