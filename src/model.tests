@@ -1,5 +1,5 @@
-// A slow, plain model of the pictures, written from NOTES.md. It shares no function or constant
-// with the program, so that a slip in one shows up against the other.
+// A slow, plain model of the pictures, written from README.md and NOTES.md. It shares no function
+// or constant with the program, so that a slip in one shows up against the other.
 import ./chart { Choice }
 import ./game { Game }
 import ./plane { Sounding, Terrain }
