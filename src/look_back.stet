@@ -61,13 +61,10 @@ fn after_round(take duel: Game, choice: Choice) -> Game {
   claim position_of(result, (old duel).mover())
     == position_of(old duel, (old duel).mover()).after_round(choice)
 
-  spec player = duel.mover()
   duel.crop(choice)
   if not duel.is_over() {
     answer = computer_choice(edit duel)
-    spec probed = position_of(duel, player)
     duel.crop(answer)
-    prove position_of(duel, player) == probed.after_crop(answer)
   }
 
   duel
